@@ -1,0 +1,17 @@
+# Notes
+
+## Open questions
+- **Should a digit set with spare digits be usable?** In base 2 with -1, 0 and 1, the number 1 is
+  both `1` and `1(-1)`, and the spec doesn't say which would be standard. Such a set is refused,
+  with the two digits that clash. If it also can't write some number, that number is reported.
+- **How is a negative number written in factorial or Fibonacci places?** Their digits alone can't
+  write one, but every difference needs an answer. So it's the positive spelling with every digit
+  negated, and is shown with one minus sign in front. A base and a digit set never get a sign.
+
+## Rules that always hold
+1. Tidying never changes a number's value, and the carries shown account for every digit.
+2. Each integer has one standard spelling in a system, and every answer is spelled that way.
+3. Sums, differences, products and comparisons are exact, however long the numbers are.
+4. Converting to another system and back gives the digits that I started with.
+5. If my digit set can't write some number, I'm told that number, and it really can't be written.
+6. Carrying never loops forever.

@@ -1,0 +1,3 @@
+# bases
+
+Arithmetic on integers in negative bases, signed digits, factorial places and Fibonacci places.
