@@ -1,0 +1,46 @@
+// Finds whether columns are worth more or less than zero, without working out their value.
+//
+// The top column doesn't settle that, since those below it may outweigh it. So it's traded downward
+// until it has either grown too large for them or reached the bottom.
+
+import ./columns { largest }
+import ./places { Places }
+
+// Returns -1, 0 or 1.
+pub fn sign_of(places: Places, columns: [i128]) -> Int {
+  bound = largest(columns)
+  if places is :fibonacci { return fibonacci_sign(columns, 0, 0, bound) }
+
+  top = fold_top(places, columns, bound)
+  is_negative_place = places is :powers(base) and base < 0 and top.place % 2 == 1
+  Int(top.amount.sign()) * if is_negative_place { -1 } else { 1 }
+}
+
+// What all the columns from some place upward are worth, in units of that place.
+pub data Top { place: Size, amount: i128 }
+
+// Merges columns from the top down, until they come to more than the bound or none is left.
+pub fn fold_top(places: Places, columns: [i128], bound: i128) -> Top {
+  require places is not :fibonacci
+
+  var place = columns.size, amount: i128 = 0
+  while place > 0 and amount.abs() <= bound {
+    place -= 1
+    amount = amount * places.radix(place) + columns[place]
+  }
+
+  Top { place, amount }
+}
+
+// The sign of the columns together with two more amounts: one in the place just above them, and one
+// in their own top place. No column may be further from zero than the bound.
+pub fn fibonacci_sign(columns: [i128], above: i128, on_top: i128, bound: i128) -> Int {
+  var here = above, below = on_top
+  for column in reverse columns {
+    if here > bound and below > bound { return 1 }
+    if here < -bound and below < -bound { return -1 }
+    (here, below) = (here + below + column, here)
+  }
+
+  Int((here + below).sign())
+}

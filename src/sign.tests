@@ -1,0 +1,21 @@
+import ./columns { add_row }
+
+test "the lower columns can outweigh the top one" {
+  expect sign_of(:powers(10), [-101, 0, 1]) == -1
+  expect sign_of(:powers(-2), [3, 1]) == 1
+  expect sign_of(:factorials, [0, -3, 1]) == 0
+  expect sign_of(:fibonacci, [-1, -1, -1, 1]) == -1
+}
+
+test "the sign is that of the value" (places: Places, digits: List<Int>) {
+  columns = digits.map(digit => i128(digit))
+  expect sign_of(places, columns) == places.evaluate(columns).sign()
+}
+
+test "the sign is found when nearly everything cancels" (digits: List<i8>) {
+  places: Places = each(:powers(2), :powers(-2), :powers(-7), :factorials, :fibonacci)
+  nudge = each(-1, 0, 1)
+  var columns = digits.map(digit => i128(digit))
+  add_row(edit columns, places.spread(places.evaluate(columns).sub_int(nudge)), -1)
+  expect sign_of(places, columns) == nudge
+}
