@@ -8,6 +8,8 @@ import ./sign { fold_top }
 // No digit is further from zero than the reach.
 pub type DigitSet { pub readonly base: Base, reach: Int, digits: Digits }
 
+DigitSet is Equal
+
 // A run has one digit for every remainder, so it needs no table however large the base is. A list
 // is keyed by remainder, and may lack some.
 type Digits = run(i32) | listed(Frozen<Map<Int, i32>>)

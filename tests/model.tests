@@ -1,0 +1,80 @@
+// What the tests take each system to mean, written without any of the package's arithmetic.
+import bases { Numeral, System }
+import big
+
+pub type Sample =
+  | negabinary
+  | negadecimal
+  | huge_negative
+  | balanced_ternary
+  | balanced_negative
+  | factorial
+  | fibonacci
+  | far_digit
+  | without_zero
+
+pub fn Sample.system(self) -> System {
+  match self {
+    :negabinary => System.negative(-2)
+    :negadecimal => System.negative(-10)
+    :huge_negative => System.negative(-2_147_483_647)
+    :balanced_ternary => System.balanced(3)
+    :balanced_negative => System.balanced(-5)
+    :factorial => System.factorial()
+    :fibonacci => System.fibonacci()
+    :far_digit => System.custom(3, [0, 1, -7])
+    :without_zero => System.custom(-2, [1, 2])
+  }
+}
+
+// The worth of each of the lowest places.
+pub fn Sample.weights(self, count: Int) -> List<big.Integer> {
+  var weights: List<big.Integer> = [big.Integer.from_int(1)]
+  for place in 1..count {
+    last = weights[place - 1]
+    weights.push(match self {
+      :negabinary | :without_zero => last.mul_int(-2)
+      :negadecimal => last.mul_int(-10)
+      :huge_negative => last.mul_int(-2_147_483_647)
+      :balanced_ternary | :far_digit => last.mul_int(3)
+      :balanced_negative => last.mul_int(-5)
+      :factorial => last.mul_int(place + 1)
+      :fibonacci => if place == 1 { big.Integer.from_int(2) } else { last.add(weights[place - 2]) }
+    })
+  }
+
+  weights
+}
+
+pub fn Sample.worth(self, digits: [Int]) -> big.Integer {
+  weights = @weights(digits.size)
+  var total = big.Integer.from_int(0)
+  for place, digit in digits { total = total.add(weights[place].mul_int(digit)) }
+  total
+}
+
+pub fn Sample.is_standard(self, digits: [Int]) -> Bool {
+  is_negated = self is :factorial | :fibonacci and digits.any(digit => digit < 0)
+  plain = digits.map(digit => if is_negated { -digit } else { digit })
+  for place, digit in plain {
+    is_allowed = match self {
+      :negabinary => 0 <= digit <= 1
+      :negadecimal => 0 <= digit <= 9
+      :huge_negative => 0 <= digit < 2_147_483_647
+      :balanced_ternary => -1 <= digit <= 1
+      :balanced_negative => -2 <= digit <= 2
+      :factorial => 0 <= digit <= place + 1
+      :fibonacci => digit == 0 or (digit == 1 and plain.get(place + 1) != 1)
+      :far_digit => digit is 0 | 1 | -7
+      :without_zero => digit is 1 | 2 and not @worth(plain[place..]).is_zero()
+    }
+
+    if not is_allowed { return false }
+  }
+
+  plain.last() != 0
+}
+
+pub fn Sample.spells(self, numeral: Numeral, number: big.Integer) -> Bool {
+  numeral.system == @system() and @is_standard(numeral.digits) and @worth(numeral.digits) == number
+}

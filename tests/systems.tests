@@ -1,0 +1,77 @@
+import bases { System, Unwritable, find_unwritable }
+import big
+import ./model { Sample }
+
+test "known spellings" {
+  expect System.negative(-2).from_int(6).digits == [0, 1, 0, 1, 1]
+  expect System.negative(-10).from_int(-15).digits == [5, 2]
+  expect System.balanced(3).from_int(8).digits == [-1, 0, 1]
+  expect System.factorial().from_int(463).digits == [1, 0, 1, 4, 3]
+  expect System.factorial().from_int(-5).digits == [-1, -2]
+  expect System.fibonacci().from_int(12).digits == [1, 0, 1, 0, 1]
+  expect System.fibonacci().from_int(-4).digits == [-1, 0, -1]
+  expect each(Sample.all).system().from_int(0).digits == []
+}
+
+test "every small or extreme integer is spelled in standard form" {
+  sample = each(Sample.all)
+  system = sample.system()
+  for number in List.filled_by(601, i => i - 300) + [Int.min_value(), Int.max_value()] {
+    numeral = system.from_int(number)
+    expect sample.spells(numeral, big.Integer.from_int(number))
+    expect numeral.to_int() == number
+  }
+}
+
+test "converting there and back is exact" (from: Sample, to: Sample, factors: List<Int>) {
+  var number = big.Integer.from_int(1)
+  for factor in factors.first_items(6) { number = number.mul_int(factor).add_int(1) }
+
+  numeral = from.system().from_big(number)
+  converted = numeral.convert(to.system())
+  expect from.spells(numeral, number) and to.spells(converted, number)
+  expect converted.to_big() == number and converted.convert(from.system()) == numeral
+}
+
+test "a number beyond an Int has no to_int" {
+  expect System.fibonacci().from_big(big.Integer.from_int(2).pow(63)).to_int() is none
+}
+
+test "a base that can't work is refused" {
+  base = each(-1, 0, 1, 2_147_483_648, Int.min_value())
+  expect System.custom(base, [0, 1]) fails :base_out_of_range(_)
+  expect System.balanced(base) fails :base_out_of_range(_)
+  expect System.negative(-1) fails :base_out_of_range(-1)
+  expect System.negative(2) fails :base_not_negative(2)
+  expect System.balanced(4) fails :base_not_odd(4)
+}
+
+test "a digit set that can't write some number is reported with that number" {
+  expect System.custom(10, [0, 1, 2, 3, 4, 5, 6, 7, 8, 9]) fails :cannot_write(-1)
+  expect System.custom(3, [-1, 0, 4]) fails :cannot_write(-2)
+  expect System.custom(4, [-1, 0, 1]) fails :cannot_write(2)
+  expect System.custom(2, [0, 1, 2]) fails :cannot_write(-1)
+  expect System.custom(2, []) fails :cannot_write(1)
+}
+
+test "a digit set with two spellings for a number is refused" {
+  expect find_unwritable(2, [-1, 0, 1]) is none
+  expect System.custom(2, [-1, 0, 1]) fails :same_remainder(-1, 1)
+  expect System.partial(2, [0, 1, 2]) fails :same_remainder(0, 2)
+}
+
+test "max_digit limits the digits, and can be raised" {
+  expect System.partial(2, [0, 1_000_001]) fails :digit_too_large(1_000_001)
+  expect System.custom(2, [0, Int.min_value()]) fails :digit_too_large(_)
+  expect System.partial(2, [0, 1_000_001], max_digit: 1_000_001).from_int(2_000_002).digits.size
+    == 2
+}
+
+test "a partial system writes what it can, and names what it can't" {
+  cantor = System.partial(3, [0, 2])
+  written = List.filled_by(41, i => i - 20).filter(n => cantor.can_write(big.Integer.from_int(n)))
+  expect written == [0, 2, 6, 8, 18, 20]
+
+  five = System.fibonacci().from_int(5)
+  expect five.convert(cantor) fails Unwritable { number: five.to_big() }
+}
