@@ -6,6 +6,7 @@
 pub module
 
 import big
+import ./src/carries
 import ./src/columns { scaled }
 import ./src/digit_set { Clash, DigitSet }
 import ./src/factorial
@@ -161,6 +162,28 @@ pub fn Numeral.convert(self, system: System) -> Numeral fails Unwritable {
 
 fn Numeral.columns_in(self, places: Places) -> List<i128> {
   if places == @system.places() { widened(@digits) } else { places.spread(@to_big()) }
+}
+
+// An answer, and how it was reached. In each place, the result's digit is the column, plus the
+// carry into that place, less what the place paid for carries above it:
+// - In base b, a carry of 1 costs b in the place below.
+// - In factorial places, a carry of 1 into place i costs i + 1 in the place below.
+// - In Fibonacci places, it costs 1 in each of the two places below, or 2 in place 0 if it goes
+//   into place 1. Carries there go both ways, and each is the net amount.
+// A negative carry is a borrow. The two lists have the same size, and cover all of the result.
+pub type Working {
+  pub readonly columns: List<i128>,
+  pub readonly carries: List<i128>,
+  pub readonly result: Numeral,
+}
+
+// Carries digits of any size or sign into standard form.
+pub fn System.tidy(self, digits: [Int]) -> Working fails Unwritable { @work_out(widened(digits)) }
+
+fn System.work_out(self, take columns: List<i128>) -> Working fails Unwritable {
+  numeral = @spell(columns)
+  columns.grow_to(numeral.digits.size, 0)
+  Working { carries: carries.between(@places(), columns, numeral.digits), columns, result: numeral }
 }
 
 fn widened(digits: [Int]) -> List<i128> { digits.map(digit => i128(digit)) }

@@ -1,5 +1,5 @@
 // What the tests take each system to mean, written without any of the package's arithmetic.
-import bases { Numeral, System }
+import bases { Numeral, System, Working }
 import big
 
 pub type Sample =
@@ -77,4 +77,28 @@ pub fn Sample.is_standard(self, digits: [Int]) -> Bool {
 
 pub fn Sample.spells(self, numeral: Numeral, number: big.Integer) -> Bool {
   numeral.system == @system() and @is_standard(numeral.digits) and @worth(numeral.digits) == number
+}
+
+// Makes each carry in turn, and checks that the columns end up as the result's digits.
+pub fn Sample.is_explained(self, working: Working) -> Bool {
+  if working.carries.size != working.columns.size { return false }
+
+  weights = @weights(working.columns.size)
+  var columns = copy working.columns
+  for place, carry in working.carries {
+    if carry == 0 { continue }
+    if place == 0 { return false }
+
+    columns[place] += carry
+    if self is :fibonacci {
+      columns[place - 1] -= carry
+      columns[max(place - 2, 0)] -= carry
+    } else {
+      radix = weights[place].div_rem_floor(weights[place - 1])?.quotient.to_int() else return false
+      columns[place - 1] -= carry * radix
+    }
+  }
+
+  while columns.last() == 0 { _ = columns.pop() }
+  columns == working.result.digits.map(digit => i128(digit))
 }
