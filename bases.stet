@@ -7,7 +7,7 @@ pub module
 
 import big
 import ./src/carries
-import ./src/columns { scaled }
+import ./src/columns { add_row, scaled }
 import ./src/digit_set { Clash, DigitSet }
 import ./src/factorial
 import ./src/fibonacci
@@ -184,6 +184,34 @@ fn System.work_out(self, take columns: List<i128>) -> Working fails Unwritable {
   numeral = @spell(columns)
   columns.grow_to(numeral.digits.size, 0)
   Working { carries: carries.between(@places(), columns, numeral.digits), columns, result: numeral }
+}
+
+// Arithmetic answers in this numeral's system. If the other's places differ, it's first spread over
+// this one's.
+pub fn Numeral.add(self, other: Numeral) -> Working fails Unwritable {
+  @system.work_out(@columns_plus(other, 1))
+}
+
+pub fn Numeral.sub(self, other: Numeral) -> Working fails Unwritable {
+  @system.work_out(@columns_plus(other, -1))
+}
+
+pub fn Numeral.neg(self) -> Working fails Unwritable {
+  @system.work_out(scaled(widened(@digits), -1))
+}
+
+// Returns -1, 0 or 1, as this number is less than, equal to or greater than the other.
+pub fn Numeral.compare(self, other: Numeral) -> Int {
+  sign_of(@system.places(), @columns_plus(other, -1))
+}
+
+// Returns -1, 0 or 1, as this number is negative, zero or positive.
+pub fn Numeral.sign(self) -> Int { sign_of(@system.places(), widened(@digits)) }
+
+fn Numeral.columns_plus(self, other: Numeral, factor: Int) -> List<i128> {
+  var columns = widened(@digits)
+  add_row(edit columns, other.columns_in(@system.places()), factor)
+  columns
 }
 
 fn widened(digits: [Int]) -> List<i128> { digits.map(digit => i128(digit)) }
