@@ -13,6 +13,7 @@ import ./src/factorial
 import ./src/fibonacci
 import ./src/gaps
 import ./src/places { Base, Places }
+import ./src/product
 import ./src/sign { sign_of }
 
 // A way of writing integers, in which none has more than one standard spelling.
@@ -194,6 +195,12 @@ pub fn Numeral.add(self, other: Numeral) -> Working fails Unwritable {
 
 pub fn Numeral.sub(self, other: Numeral) -> Working fails Unwritable {
   @system.work_out(@columns_plus(other, -1))
+}
+
+// The carries are those made in adding up the rows of the long multiplication.
+pub fn Numeral.mul(self, other: Numeral) -> Working fails Unwritable {
+  places = @system.places()
+  @system.work_out(product.columns(places, widened(@digits), other.columns_in(places)))
 }
 
 pub fn Numeral.neg(self) -> Working fails Unwritable {

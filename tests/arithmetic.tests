@@ -14,6 +14,7 @@ fn expect_exact(sample: Sample, left: Numeral, right: Numeral, y: big.Integer) {
   x = sample.worth(left.digits)
   expect_answer(sample, left.add(right), x.add(y))
   expect_answer(sample, left.sub(right), x.sub(y))
+  expect_answer(sample, left.mul(right), x.mul(y))
   expect_answer(sample, left.neg(), x.neg())
   expect left.compare(right) == x.compare(y)
   expect left.sign() == x.sign()
