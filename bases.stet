@@ -7,11 +7,12 @@ pub module
 
 import big
 import ./src/carries
-import ./src/columns { add_row, scaled }
+import ./src/columns { add_row, drop_leading_zeros, scaled }
 import ./src/digit_set { Clash, DigitSet }
 import ./src/factorial
 import ./src/fibonacci
 import ./src/gaps
+import ./src/notation
 import ./src/places { Base, Places }
 import ./src/product
 import ./src/sign { sign_of }
@@ -51,6 +52,16 @@ pub data Unwritable { number: big.Integer }
 Unwritable is Shown {
   fn text(self) -> Text { "these digits can't write {@number}" }
 }
+
+// Digits that aren't a standard spelling, although System.tidy may turn them into one.
+pub data NotStandard {}
+
+NotStandard is Shown {
+  fn text(self) -> Text { "these digits aren't in the system's standard form" }
+}
+
+// Text that isn't a list of digits. Its offset is the byte where it goes wrong.
+pub type Unreadable = notation.Unreadable
 
 // Checking a digit set visits every integer up to its largest digit, and a carry may do so before
 // it repeats. Raise max_digit if you can spare the time and memory for that.
@@ -141,6 +152,23 @@ pub fn System.from_big(self, number: big.Integer) -> Numeral fails Unwritable {
   @spell(@places().spread(number))
 }
 
+// Takes digits that are already standard, apart from any leading zeros.
+pub fn System.from_digits(self, digits: [Int]) -> Numeral fails NotStandard {
+  var columns = widened(digits)
+  drop_leading_zeros(edit columns)
+  if @standard_digits(columns) != columns { fail NotStandard {} }
+  Numeral { system: self, digits: digits[..columns.size] }
+}
+
+// Reads a standard spelling, as a Numeral prints it.
+pub fn System.parse(self, text: Str) -> Numeral fails Unreadable | NotStandard {
+  @from_digits(read_digits(text))
+}
+
+// Reads any digits, such as "1(-1)(25)", for System.tidy. The text starts at the highest place, and
+// the list at the lowest. A minus sign in front negates every digit.
+pub fn read_digits(text: Str) -> List<Int> fails Unreadable { notation.read(text) }
+
 pub fn System.can_write(self, number: big.Integer) -> Bool {
   @standard_digits(@places().spread(number)) is not none
 }
@@ -150,6 +178,18 @@ pub fn System.can_write(self, number: big.Integer) -> Bool {
 pub type Numeral { pub readonly system: System, pub readonly digits: List<Int> }
 
 Numeral is Equal
+
+// The highest place comes first, and a digit outside 0 to 9 is in parentheses, as in 1(-1)0.
+Numeral is Shown {
+  fn text(self) -> Text {
+    has_sign = @system.kind is not :radix(_) and @sign() < 0
+    if has_sign {
+      "-{notation.write(@digits.map(digit => -digit))}"
+    } else {
+      notation.write(@digits)
+    }
+  }
+}
 
 pub fn Numeral.to_big(self) -> big.Integer { @system.places().evaluate(widened(@digits)) }
 

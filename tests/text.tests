@@ -1,0 +1,47 @@
+import bases { NotStandard, System, Unreadable, read_digits }
+import ./model { Sample }
+
+test "a numeral prints from its highest place" {
+  expect "{System.negative(-2).from_int(6)}" == "11010"
+  expect "{System.balanced(3).from_int(-8)}" == "(-1)01"
+  expect "{System.factorial().from_int(-463)}" == "-34101"
+  expect "{System.factorial().from_int(39_916_799)}" == "(10)987654321"
+  expect "{System.fibonacci().from_int(-12)}" == "-10101"
+  expect "{each(Sample.all).system().from_int(0)}" == "0"
+}
+
+test "what's printed parses back" (sample: Sample, digits: List<Int>) {
+  numeral = sample.system().tidy(digits).result
+  expect sample.system().parse("{numeral}") == numeral
+}
+
+test "parse takes leading zeros, but no other untidy digits" {
+  fibonacci = System.fibonacci()
+  expect fibonacci.parse("00101") == fibonacci.from_int(4)
+  expect fibonacci.parse(each("11", "2", "10(-1)")) fails NotStandard {}
+  expect System.negative(-2).parse("-1") fails NotStandard {}
+  expect System.partial(2, [0, 1]).parse("(-1)") fails NotStandard {}
+  expect fibonacci.parse("1 0") fails Unreadable { offset: 1 }
+}
+
+test "untidy text can be read and then tidied" {
+  expect "{System.fibonacci().tidy(read_digits("2(-1)1")).result}" == "1000"
+}
+
+test "from_digits takes just the standard spellings, and no two have the same value" {
+  sample = each(Sample.all)
+  system = sample.system()
+  var values = Set<Int>()
+  for code in 0..5.pow(4) {
+    padded = List.filled_by(4, place => code / 5.pow(place) % 5 - 2)
+    var digits = copy padded
+    while digits.last() == 0 { _ = digits.pop() }
+
+    if sample.is_standard(digits) {
+      expect system.from_digits(padded).digits == digits
+      if sample.worth(digits).to_int() is some(value) { expect values.add(value) }
+    } else {
+      expect system.from_digits(padded) fails NotStandard {}
+    }
+  }
+}
