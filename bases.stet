@@ -6,6 +6,7 @@
 pub module
 
 import big
+import unicode
 import ./src/carries
 import ./src/columns { add_row, drop_leading_zeros, scaled }
 import ./src/digit_set { Clash, DigitSet }
@@ -216,6 +217,22 @@ pub type Working {
   pub readonly columns: List<i128>,
   pub readonly carries: List<i128>,
   pub readonly result: Numeral,
+}
+
+// A table with the highest place on the left, and blanks where nothing was carried.
+Working is Shown {
+  fn text(self) -> Text {
+    var rows: List<List<Text>> = [["place"], ["column"], ["carry in"], ["digit"]]
+    for place, column in reverse @columns {
+      carry = @carries[place]
+      rows[0].push("{place}")
+      rows[1].push("{column}")
+      rows[2].push(if carry == 0 { "" } else { "{carry}" })
+      rows[3].push(if @result.digits.get(place) is some(digit) { "{digit}" } else { "" })
+    }
+
+    unicode.format_table(rows, [:left] + List.filled(@columns.size, unicode.Align.right))
+  }
 }
 
 // Carries digits of any size or sign into standard form.

@@ -45,3 +45,14 @@ test "from_digits takes just the standard spellings, and no two have the same va
     }
   }
 }
+
+test "a working prints as a table" {
+  negabinary = System.negative(-2)
+  sum = negabinary.parse("111").add(negabinary.parse("11"))
+  expect "{sum}".trim_end() == """
+    place     2   1  0
+    column    1   2  2
+    carry in     -1
+    digit     1   1  0
+    """
+}
