@@ -1,0 +1,69 @@
+// Runs each operation on long numbers, checks its answer, and prints how long it took.
+import bases { Numeral, System, find_unwritable }
+import random
+
+const linear_size = 1_000_000
+const quadratic_size = 10_000
+
+fn timed<T: Owned, E>(what: Str, work: fn() -> T fails E) -> T fails E {
+  start = Clock.monotonic()
+  answer = work()
+  Console.print("  {what}: {(Clock.monotonic() - start).ms()} ms")
+  answer
+}
+
+fn check(holds: Bool, what: Str) {
+  if not holds { panic("wrong {what}") }
+}
+
+fn random_digits(size: Size, seed: u64) -> List<Int> {
+  var rng = random.new(seed)
+  List.filled_by(size, place => rng.below(2 * place + 3) - place - 1)
+}
+
+fn run_linear(system: System) {
+  raw = random_digits(linear_size, 1)
+  a = timed("tidy {linear_size} digits", () => system.tidy(raw).result)
+  b = system.tidy(random_digits(linear_size, 2)).result
+  sum = timed("add", () => a.add(b).result)
+  check(timed("sub", () => sum.sub(b).result) == a, "difference")
+
+  // Taking 1 from a lone top digit borrows through every place.
+  round = system.tidy(List.filled(linear_size, 0) + [1]).result
+  less = timed("long borrow", () => round.sub(system.from_int(1)).result)
+  check(timed("compare", () => less.compare(round)) == -1, "comparison")
+  check(timed("print and parse", () => system.parse("{a}")) == a, "text")
+}
+
+fn run_quadratic(system: System) {
+  a = system.tidy(random_digits(quadratic_size, 3)).result
+  b = system.tidy(random_digits(quadratic_size, 4)).result
+  product = timed("mul {quadratic_size} digits", () => a.mul(b).result)
+  check(product.to_big() == a.to_big().mul(b.to_big()), "product")
+
+  back = timed("convert and back", () => a.convert(System.balanced(7)).convert(system))
+  check(back == a, "conversion")
+}
+
+fn main() {
+  systems = [
+    ("base -2", System.negative(-2)),
+    ("balanced ternary", System.balanced(3)),
+    ("base 3 with 0, 1 and -7", System.custom(3, [0, 1, -7])),
+    ("factorial", System.factorial()),
+    ("Fibonacci", System.fibonacci()),
+  ]
+
+  for (name, system) in systems {
+    Console.print(name)
+    run_linear(system)
+    run_quadratic(system)
+  }
+
+  Console.print("the largest digits")
+  check(timed("gap", () => find_unwritable(2, [0, -999_983, 1_000_000])) == 999_983, "gap")
+
+  // 2 is a primitive root of this prime, so the carry takes 999,978 values before it repeats.
+  sparse = System.partial(2, [0, 999_979])
+  check(timed("long circle", () => sparse.from_int(1).to_int() catch _ { none }) is none, "circle")
+}
