@@ -5,6 +5,8 @@
 
 import big
 
+part proofs/places
+
 pub type Base = Int where (it <= -2 or it >= 2) and -i32.max_value() <= it <= i32.max_value()
 
 pub type Places = powers(Base) | factorials | fibonacci
@@ -12,6 +14,9 @@ pub type Places = powers(Base) | factorials | fibonacci
 // The places are worth 1, b, b², … or 1, 2, 6, 24, … or 1, 2, 3, 5, 8, … The Fibonacci rule also
 // reaches down to place -1, which is worth 1.
 pub spec fn Places.weight(self, place: Int) -> Int {
+  claim result != 0
+  claim if self is not :powers(_) { result >= 1 }
+
   if place <= 0 { return 1 }
 
   match self {
@@ -27,28 +32,55 @@ pub spec fn Places.value(self, digits: [Int]) -> Int {
   @value(digits[..digits.size - 1]) + top * @weight(digits.size - 1)
 }
 
+// The same, if the lowest digit is in the given place.
+pub spec fn Places.shifted_value(self, digits: [Int], from: Int) -> Int {
+  claim if from == 0 { result == @value(digits) }
+
+  top = digits.last() else return 0
+  @shifted_value(digits[..digits.size - 1], from) + top * @weight(from + digits.size - 1)
+}
+
 // How many of this place make one of the next. Fibonacci places have no such whole number.
 pub fn Places.radix(self, place: Size) -> Int {
   require self is not :fibonacci
+  claim @weight(place + 1) == result * @weight(place)
 
   if self is :powers(base) { base } else { place + 2 }
 }
 
 pub fn Places.evaluate(self, columns: [i128]) -> big.Integer {
+  claim result.value() == @value(columns)
+
   if self is :fibonacci { return evaluate_fibonacci(columns) }
 
   var total = big.Integer.from_int(0)
   for place, column in reverse columns {
+    invariant total.value() * @weight(place) + @value(columns[..place]) == @value(columns)
+
     total = total.mul_int(@radix(place)).add(big.Integer.from_i128(column))
   }
 
   total
 }
 
+// What Fibonacci columns are worth with two more amounts: one in the place just above them, and one
+// in their own top place.
+pub spec fn with_window(columns: [Int], above: Int, on_top: Int) -> Int {
+  Places.fibonacci.value(columns)
+    + above * Places.fibonacci.weight(columns.size)
+    + on_top * Places.fibonacci.weight(columns.size - 1)
+}
+
 // Works downward, trading what each place holds for as much in each of the two below it.
 fn evaluate_fibonacci(columns: [i128]) -> big.Integer {
+  claim result.value() == Places.fibonacci.value(columns)
+
   var here = big.Integer.from_int(0), below = big.Integer.from_int(0)
-  for column in reverse columns {
+  for place, column in reverse columns {
+    invariant with_window(columns[..place], here.value(), below.value())
+      == Places.fibonacci.value(columns)
+
+    proof window_moves_down(columns[..place + 1], here.value(), below.value())
     (here, below) = (here.add(below).add(big.Integer.from_i128(column)), here)
   }
 
@@ -57,10 +89,15 @@ fn evaluate_fibonacci(columns: [i128]) -> big.Integer {
 
 // Returns small columns that are worth the number. They still need tidying.
 pub fn Places.spread(self, number: big.Integer) -> List<i128> {
+  claim @value(result) == number.value()
+
   if self is :fibonacci { return spread_fibonacci(number) }
 
   var columns = List<i128>(), rest = number
   while not rest.is_zero() {
+    invariant @value(columns) + rest.value() * @weight(columns.size) == number.value()
+    decreases rest.value().abs()
+
     radix = big.Integer.from_int(@radix(columns.size))
     division = rest.div_rem_truncated(radix) else panic("a radix is never 0")
     columns.push(division.remainder.to_i128() else panic("a remainder is less than its radix"))
@@ -72,18 +109,33 @@ pub fn Places.spread(self, number: big.Integer) -> List<i128> {
 
 // Climbs to a place that's worth more than the number, and takes each that fits on the way down.
 fn spread_fibonacci(number: big.Integer) -> List<i128> {
+  claim Places.fibonacci.value(result) == number.value()
+
+  spec places = Places.fibonacci
+  sign = if number.negative { -1 } else { 1 }
   var rest = number.abs(), columns = List<i128>()
   var weight = big.Integer.from_int(1), below = big.Integer.from_int(1)
   while weight.compare(rest) <= 0 {
+    invariant weight.value() == places.weight(columns.size)
+    invariant below.value() == places.weight(columns.size - 1)
+    invariant places.value(columns) == 0, every column in columns { column == 0 }
+    decreases rest.value() + 1 - weight.value()
+
     (weight, below) = (weight.add(below), weight)
     columns.push(0)
   }
 
   for place in reverse 0..columns.size {
+    invariant weight.value() == places.weight(place), below.value() == places.weight(place - 1)
+    invariant 0 <= rest.value() < weight.value()
+    invariant places.value(columns) + sign * rest.value() == number.value()
+    invariant every i in 0..place { columns[i] == 0 }
+
+    proof places.change_digit(columns, place, sign)
     (weight, below) = (below, weight.sub(below))
     if weight.compare(rest) <= 0 {
       rest = rest.sub(weight)
-      columns[place] = number.sign()
+      columns[place] = sign
     }
   }
 
