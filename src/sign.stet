@@ -4,14 +4,18 @@
 // until it has either grown too large for them or reached the bottom.
 
 import ./columns { largest }
-import ./places { Places }
+import ./places { Places, window_moves_down, window_outweighs, with_window }
 
 // Returns -1, 0 or 1.
 pub fn sign_of(places: Places, columns: [i128]) -> Int {
+  claim result == places.value(columns).sign()
+
   bound = largest(columns)
   if places is :fibonacci { return fibonacci_sign(columns, 0, 0, bound) }
 
   top = fold_top(places, columns, bound)
+  proof places.below_next_place(columns[..top.place], bound)
+  proof places.weight_sign(top.place)
   is_negative_place = places is :powers(base) and base < 0 and top.place % 2 == 1
   Int(top.amount.sign()) * if is_negative_place { -1 } else { 1 }
 }
@@ -22,9 +26,15 @@ pub data Top { place: Size, amount: i128 }
 // Merges columns from the top down, until they come to more than the bound or none is left.
 pub fn fold_top(places: Places, columns: [i128], bound: i128) -> Top {
   require places is not :fibonacci
+  claim result.place <= columns.size, result.place == 0 or result.amount.abs() > bound
+  claim places.value(columns)
+    == places.value(columns[..result.place]) + result.amount * places.weight(result.place)
 
   var place = columns.size, amount: i128 = 0
   while place > 0 and amount.abs() <= bound {
+    invariant places.value(columns)
+      == places.value(columns[..place]) + amount * places.weight(place)
+
     place -= 1
     amount = amount * places.radix(place) + columns[place]
   }
@@ -35,8 +45,15 @@ pub fn fold_top(places: Places, columns: [i128], bound: i128) -> Top {
 // The sign of the columns together with two more amounts: one in the place just above them, and one
 // in their own top place. No column may be further from zero than the bound.
 pub fn fibonacci_sign(columns: [i128], above: i128, on_top: i128, bound: i128) -> Int {
+  proved require bound >= 0, every column in columns { -bound <= column <= bound }
+  claim result == with_window(columns, above, on_top).sign()
+
   var here = above, below = on_top
-  for column in reverse columns {
+  for at, column in reverse columns {
+    invariant with_window(columns[..at], here, below) == with_window(columns, above, on_top)
+
+    proof window_outweighs(columns[..at + 1], here, below, bound)
+    proof window_moves_down(columns[..at + 1], here, below)
     if here > bound and below > bound { return 1 }
     if here < -bound and below < -bound { return -1 }
     (here, below) = (here + below + column, here)

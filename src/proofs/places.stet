@@ -27,3 +27,39 @@ pub proof fn window_moves_down(columns: [Int], above: Int, on_top: Int) {
   claim with_window(columns, above, on_top)
     == with_window(columns[..columns.size - 1], above + on_top + columns[columns.size - 1], above)
 }
+
+pub proof fn Places.weight_sign(self, place: Int) {
+  require place >= 0
+  claim (@weight(place) < 0) == (self is :powers(base) and base < 0 and place % 2 == 1)
+}
+
+// Where each place is worth at least twice the last, all the lower ones come to less than it does.
+pub proof fn Places.below_next_place(self, columns: [Int], bound: Int) {
+  require self is not :fibonacci, bound >= 0, every column in columns { -bound <= column <= bound }
+  claim @value(columns).abs() <= bound * @weight(columns.size).abs()
+
+  top = columns.last() else return
+  place = columns.size - 1
+  @below_next_place(columns[..place], bound)
+  prove @weight(place + 1).abs() >= 2 * @weight(place).abs()
+  prove (top * @weight(place)).abs() <= bound * @weight(place).abs()
+}
+
+pub proof fn below_second_place(columns: [Int], bound: Int) {
+  require bound >= 0, every column in columns { -bound <= column <= bound }
+  claim Places.fibonacci.value(columns).abs()
+    <= bound * (Places.fibonacci.weight(columns.size + 1) - 2)
+
+  top = columns.last() else return
+  weight = Places.fibonacci.weight(columns.size - 1)
+  below_second_place(columns[..columns.size - 1], bound)
+  prove (top * weight).abs() <= bound * weight
+}
+
+pub proof fn window_outweighs(columns: [Int], above: Int, on_top: Int, bound: Int) {
+  require bound >= 0, every column in columns { -bound <= column <= bound }
+  claim if above > bound and on_top > bound { with_window(columns, above, on_top) > 0 }
+  claim if above < -bound and on_top < -bound { with_window(columns, above, on_top) < 0 }
+
+  below_second_place(columns, bound)
+}
