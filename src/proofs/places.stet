@@ -63,3 +63,48 @@ pub proof fn window_outweighs(columns: [Int], above: Int, on_top: Int, bound: In
 
   below_second_place(columns, bound)
 }
+
+// Each digit is as large as it could be, since those below it come to less than its place is worth.
+pub spec fn Places.is_greedy(self, digits: [Int]) -> Bool {
+  every size in 0..digits.size + 1 { 0 <= @value(digits[..size]) < @weight(size) }
+}
+
+// If two greedy lists of one size have the same value, their top digits can't differ.
+proof fn Places.greedy_digits_match(self, a: [Int], b: [Int]) {
+  require a.size == b.size, @is_greedy(a), @is_greedy(b), @value(a) == @value(b)
+  claim a == b
+
+  if a.size == 0 { return }
+  top = a.size - 1
+  prove 0 <= @value(a[..top]) < @weight(top) and 0 <= @value(b[..top]) < @weight(top)
+  prove a[top] == b[top]
+  @greedy_digits_match(a[..top], b[..top])
+}
+
+proof fn Places.weight_grows(self, low: Int, high: Int) {
+  require self is not :powers(_), 0 <= low <= high
+  claim @weight(low) <= @weight(high)
+
+  if low < high { @weight_grows(low, high - 1) }
+}
+
+proof fn Places.longer_is_larger(self, a: [Int], b: [Int]) {
+  require self is not :powers(_), @is_greedy(a), @is_greedy(b), b.last() != 0, a.size < b.size
+  claim @value(a) < @value(b)
+
+  top = b.size - 1
+  @weight_grows(a.size, top)
+  prove @value(a[..a.size]) < @weight(a.size)
+  prove 0 <= @value(b[..top]) < @weight(top) and 0 <= @value(b[..b.size])
+  prove b[top] >= 1
+}
+
+pub proof fn Places.greedy_is_unique(self, a: [Int], b: [Int]) {
+  require self is not :powers(_), @is_greedy(a), @is_greedy(b), a.last() != 0, b.last() != 0
+  require @value(a) == @value(b)
+  claim a == b
+
+  if a.size < b.size { @longer_is_larger(a, b) }
+  if b.size < a.size { @longer_is_larger(b, a) }
+  @greedy_digits_match(a, b)
+}
