@@ -40,6 +40,9 @@ pub spec fn Places.shifted_value(self, digits: [Int], from: Int) -> Int {
   @shifted_value(digits[..digits.size - 1], from) + top * @weight(from + digits.size - 1)
 }
 
+// A list of any length, for claims that some list of digits exists.
+pub spec data Spelling { digits: List<Int> }
+
 // How many of this place make one of the next. Fibonacci places have no such whole number.
 pub fn Places.radix(self, place: Size) -> Int {
   require self is not :fibonacci

@@ -108,3 +108,12 @@ pub proof fn Places.greedy_is_unique(self, a: [Int], b: [Int]) {
   if b.size < a.size { @longer_is_larger(b, a) }
   @greedy_digits_match(a, b)
 }
+
+// In a base, the lowest digit can be taken off as well as the highest.
+pub proof fn lowest_digit(base: Base, digits: [Int]) {
+  require digits.size > 0
+  claim Places.powers(base).value(digits)
+    == digits[0] + base * Places.powers(base).value(digits[1..])
+
+  if digits.size > 1 { lowest_digit(base, digits[..digits.size - 1]) }
+}
