@@ -1,7 +1,8 @@
 // Finds an integer that a base and its digits can't write.
 //
-// Only integers up to one past the largest digit need checking. Taking the last digit off a larger
-// one always leaves something nearer zero, and taking it off a small one leaves another small one.
+// Only integers up to one past twice the largest digit need checking. A missing remainder shows up
+// among those. Taking the last digit off a larger one always leaves something nearer zero, and
+// taking it off a small one leaves another small one.
 
 import ./places { Base }
 
@@ -9,7 +10,7 @@ import ./places { Base }
 // at all, even with the same remainders. Zero is written with no digits, so it's never a gap.
 pub fn nearest_gap(base: Base, digits: [i32]) -> Int? {
   var limit = 1
-  for digit in digits { limit = max(limit, Int(digit).abs() + 1) }
+  for digit in digits { limit = max(limit, 2 * Int(digit).abs() + 1) }
 
   is_written = written_up_to(base, digits, limit)
   for distance in 1..limit + 1 {

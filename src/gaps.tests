@@ -18,6 +18,11 @@ test "the gap nearest zero is reported" {
   expect nearest_gap(7, []) == 1
 }
 
+test "a set with no multiple of the base misses the base itself" {
+  expect nearest_gap(3, [-1, 1]) == 3
+  expect nearest_gap(-5, [-2, -1, 1, 2]) == 5
+}
+
 // Every value that up to ten digits can have, which is as many as the sets below ever need.
 fn short_values(base: Int, digits: [i32]) -> Set<Int> {
   var values = Set.of([0])
