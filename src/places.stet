@@ -40,7 +40,8 @@ pub spec fn Places.shifted_value(self, digits: [Int], from: Int) -> Int {
   @shifted_value(digits[..digits.size - 1], from) + top * @weight(from + digits.size - 1)
 }
 
-// A list of any length, for claims that some list of digits exists.
+// An integer and a list with no limit on their size, for claims about all of them.
+pub spec data Whole { value: Int }
 pub spec data Spelling { digits: List<Int> }
 
 // How many of this place make one of the next. Fibonacci places have no such whole number.
