@@ -1,0 +1,80 @@
+part of product
+
+spec fn is_product(places: Places, columns: [Int], left: [Int], right: [Int]) -> Bool {
+  places.value(columns) == places.value(left) * places.value(right)
+}
+
+proof fn powers_multiply(base: Base, i: Int, j: Int) {
+  spec places = Places.powers(base)
+
+  require i >= 0, j >= 0
+
+  claim places.weight(i + j) == places.weight(i) * places.weight(j)
+
+  if j > 0 { powers_multiply(base, i, j - 1) }
+}
+
+proof fn shift_multiplies(base: Base, row: [Int], place: Int) {
+  spec places = Places.powers(base)
+
+  require place >= 0
+
+  claim places.shifted_value(row, place) == places.value(row) * places.weight(place)
+
+  if row.size == 0 { return }
+  shift_multiplies(base, row[..row.size - 1], place)
+  powers_multiply(base, place, row.size - 1)
+}
+
+proof fn shifts_multiply(row: [Int], place: Int) {
+  require place >= 0
+  claim every base: Base {
+    Places.powers(base).shifted_value(row, place)
+      == Places.powers(base).value(row) * Places.powers(base).weight(place)
+  } by {
+    shift_multiplies(base, row, place)
+  }
+}
+
+// The worth of the Fibonacci place that's two below this one.
+spec fn two_below(place: Int) -> Int {
+  if place <= 0 { 0 } else { Places.fibonacci.weight(place - 2) }
+}
+
+spec fn lowered_value(row: [Int]) -> Int {
+  top = row.last() else return 0
+  lowered_value(row[..row.size - 1]) + top * two_below(row.size - 1)
+}
+
+proof fn fibonaccis_multiply(i: Int, j: Int) {
+  spec places = Places.fibonacci
+
+  require i >= 0, j >= 0
+
+  claim places.weight(i) * places.weight(j) == places.weight(i + j) + two_below(i) * two_below(j)
+
+  if j < 2 { return }
+  fibonaccis_multiply(i, j - 1)
+  fibonaccis_multiply(i, j - 2)
+  prove two_below(j) == two_below(j - 1) + two_below(j - 2)
+}
+
+proof fn row_times_place(row: [Int], place: Int) {
+  spec places = Places.fibonacci
+
+  require place >= 0
+
+  claim places.value(row) * places.weight(place)
+    == places.shifted_value(row, place) + lowered_value(row) * two_below(place)
+
+  if row.size == 0 { return }
+  row_times_place(row[..row.size - 1], place)
+  fibonaccis_multiply(row.size - 1, place)
+}
+
+proof fn lowering(row: [Int]) {
+  claim lowered_value(row)
+    == if row.size < 2 { 0 } else { Places.fibonacci.value(row[2..]) + row[1] }
+
+  if row.size > 0 { lowering(row[..row.size - 1]) }
+}
