@@ -14,9 +14,13 @@ import ./src/factorial
 import ./src/fibonacci
 import ./src/gaps
 import ./src/notation
-import ./src/places { Base, Places }
+import ./src/places { Base, Places, Whole }
 import ./src/product
 import ./src/sign { sign_of }
+
+part src/proofs/bases
+
+must terminate
 
 // A way of writing integers, in which none has more than one standard spelling.
 pub type System { kind: Kind }
@@ -64,42 +68,75 @@ NotStandard is Shown {
 // Text that isn't a list of digits. Its offset is the byte where it goes wrong.
 pub type Unreadable = notation.Unreadable
 
-// Checking a digit set visits every integer up to its largest digit, and a carry may do so before
-// it repeats. Raise max_digit if you can spare the time and memory for that.
+// Checking a digit set visits every integer up to twice its largest digit, and a carry may do so
+// before it repeats. Raise max_digit if you can spare the time and memory for that.
 pub const default_max_digit: i32 = 1_000_000
 
 // A base of -2 or less, with the digits from 0 up. System.negative(-2) is negabinary.
 pub fn System.negative(base: Int) -> System fails BadSystem {
+  claim succeeds == (-i32.max_value() <= base <= -2)
+  claim if succeeds { result.writes_everything() and result.is_run(base, 0) }
+
   if base >= 0 { fail :base_not_negative(base) }
-  System { kind: :radix(DigitSet.run(checked_base(base), 0)) }
+  set = DigitSet.run(checked_base(base), 0)
+  proof set.writes_everything(0)
+  System { kind: :radix(set) }
 }
 
 // An odd base, with as many digits below 0 as above. System.balanced(3) has -1, 0 and 1.
 pub fn System.balanced(base: Int) -> System fails BadSystem {
+  spec half = max(base, -base) / 2
+  claim succeeds
+    == (base % 2 != 0 and (3 <= base <= i32.max_value() or 3 <= -base <= i32.max_value()))
+  claim if succeeds { result.writes_everything() and result.is_run(base, -half) }
+
   checked = checked_base(base)
   if base % 2 == 0 { fail :base_not_odd(base) }
-  System { kind: :radix(DigitSet.run(checked, i32(-(base.abs() / 2)))) }
+  set = DigitSet.run(checked, i32(-(base.abs() / 2)))
+  proof set.writes_everything(-(base.abs() / 2))
+  System { kind: :radix(set) }
 }
 
 // Places worth 1, 2, 6, 24, … that hold up to 1, 2, 3, 4, … A negative number's digits are negated.
-pub fn System.factorial() -> System { System { kind: :factorial } }
+pub fn System.factorial() -> System {
+  claim result.writes_everything(), result.places() is :factorials
+
+  System { kind: :factorial }
+}
 
 // Places worth 1, 2, 3, 5, 8, … that hold 0 or 1, with no two 1s together. A negative number's
 // digits are negated.
-pub fn System.fibonacci() -> System { System { kind: :fibonacci } }
+pub fn System.fibonacci() -> System {
+  claim result.writes_everything(), result.places() is :fibonacci
+
+  System { kind: :fibonacci }
+}
 
 // Your own base and digits, which have to write every integer. If they don't, this fails with
 // :cannot_write and the number that find_unwritable gives.
 pub fn System.custom(base: Int, digits: [Int], max_digit: i32 = default_max_digit) -> System
     fails BadSystem {
+  claim if succeeds {
+    result.writes_everything() and result.is_made_of(base, digits)
+  }
+
+  claim if fails :cannot_write(number) { not can_be_written(base, digits, number) }
+
   if find_unwritable(base, digits, max_digit) is some(number) { fail :cannot_write(number) }
-  System.partial(base, digits, max_digit)
+  system = System.partial(base, digits, max_digit)
+  prove every number: Whole { system.is_writable(number.value) } by {
+    system.writes_what_its_digits_do(base, digits, number.value)
+  }
+
+  system
 }
 
 // Your own base and digits, which needn't write every integer, as 0 to 9 in base 10 don't. A call
 // whose answer they can't write fails with Unwritable.
 pub fn System.partial(base: Int, digits: [Int], max_digit: i32 = default_max_digit) -> System
     fails BadSystem {
+  claim if succeeds { result.is_made_of(base, digits) }
+
   // Two digits with the same remainder would leave a column a choice of which to keep.
   set = DigitSet.listed(checked_base(base), checked_digits(digits, max_digit)) catch Clash(clash) {
     fail :same_remainder(clash.first, clash.second)
@@ -112,12 +149,26 @@ pub fn System.partial(base: Int, digits: [Int], max_digit: i32 = default_max_dig
 // two that are as near, it's the positive one.
 pub fn find_unwritable(base: Int, digits: [Int], max_digit: i32 = default_max_digit) -> Int?
     fails BadSystem {
+  claim succeeds
+    == (Base.of(base) is not none
+      and every digit in digits { -Int(max_digit) <= digit <= max_digit })
+  claim if succeeds {
+    if result is some(gap) {
+      not can_be_written(base, digits, gap)
+        and every nearer in 1 - gap.abs()..gap.abs() { can_be_written(base, digits, nearer) }
+    } else {
+      every number: Whole { can_be_written(base, digits, number.value) }
+    }
+  }
+
   gaps.nearest_gap(checked_base(base), checked_digits(digits, max_digit))
 }
 
 fn checked_base(base: Int) -> Base { Base.of(base) else fail BadSystem.base_out_of_range(base) }
 
 fn checked_digits(digits: [Int], max_digit: i32) -> List<i32> {
+  claim if succeeds { result == digits }
+
   if digits.first_where(digit => not -Int(max_digit) <= digit <= max_digit) is some(digit) {
     fail BadSystem.digit_too_large(digit)
   }
@@ -135,26 +186,48 @@ fn System.places(self) -> Places {
 
 // Returns the standard digits of what the columns are worth, or none if there aren't any.
 fn System.standard_digits(self, columns: [i128]) -> List<i128>? {
+  claim (result is not none) == @is_writable(@value(columns))
+  claim if result is some(digits) { @value(digits) == @value(columns) and @is_standard(digits) }
+
   if @kind is :radix(set) { return set.tidy(columns) }
 
-  sign = sign_of(@places(), columns)
-  size = scaled(columns, sign)
-  scaled(if @kind is :factorial { factorial.tidy(size) } else { fibonacci.tidy(size) }, sign)
+  sign = if sign_of(@places(), columns) < 0 { -1 } else { 1 }
+  magnitude = scaled(columns, sign)
+  plain = if @kind is :factorial { factorial.tidy(magnitude) } else { fibonacci.tidy(magnitude) }
+  digits = scaled(plain, sign)
+  prove digits == plain or negated(digits) == plain
+  digits
 }
 
 fn System.spell(self, columns: [i128]) -> Numeral fails Unwritable {
+  claim succeeds == @is_writable(@value(columns))
+  claim if succeeds { result.spells(self, @value(columns)) }
+  claim if fails Unwritable(e) { e.number.value() == @value(columns) }
+
   digits = @standard_digits(columns) else fail Unwritable { number: @places().evaluate(columns) }
   Numeral { system: self, digits: digits.map(digit => Int(digit)) }
 }
 
-pub fn System.from_int(self, number: Int) -> Numeral fails Unwritable { @spell([number]) }
+pub fn System.from_int(self, number: Int) -> Numeral fails Unwritable {
+  claim succeeds == @is_writable(number)
+  claim if succeeds { result.spells(self, number) }
+
+  @spell([number])
+}
 
 pub fn System.from_big(self, number: big.Integer) -> Numeral fails Unwritable {
+  claim succeeds == @is_writable(number.value())
+  claim if succeeds { result.spells(self, number.value()) }
+
   @spell(@places().spread(number))
 }
 
 // Takes digits that are already standard, apart from any leading zeros.
 pub fn System.from_digits(self, digits: [Int]) -> Numeral fails NotStandard {
+  claim if succeeds {
+    result.spells(self, @value(digits)) and result.digits.is_prefix_of(digits)
+  }
+
   var columns = widened(digits)
   drop_leading_zeros(edit columns)
   if @standard_digits(columns) != columns { fail NotStandard {} }
@@ -171,12 +244,15 @@ pub fn System.parse(self, text: Str) -> Numeral fails Unreadable | NotStandard {
 pub fn read_digits(text: Str) -> List<Int> fails Unreadable { notation.read(text) }
 
 pub fn System.can_write(self, number: big.Integer) -> Bool {
+  claim result == @is_writable(number.value())
+
   @standard_digits(@places().spread(number)) is not none
 }
 
 // An integer in its standard spelling, which for zero has no digits. Two numerals are == if they
 // have the same system and the same value.
 pub type Numeral { pub readonly system: System, pub readonly digits: List<Int> }
+  claim @system.is_standard(@digits)
 
 Numeral is Equal
 
@@ -192,17 +268,34 @@ Numeral is Shown {
   }
 }
 
-pub fn Numeral.to_big(self) -> big.Integer { @system.places().evaluate(widened(@digits)) }
+pub fn Numeral.to_big(self) -> big.Integer {
+  claim result.value() == @value()
+
+  @system.places().evaluate(widened(@digits))
+}
 
 // Returns none if the number doesn't fit.
-pub fn Numeral.to_int(self) -> Int? { @to_big().to_int() }
+pub fn Numeral.to_int(self) -> Int? {
+  claim if result is some(n) {
+    n == @value()
+  } else {
+    not Int.min_value() <= @value() <= Int.max_value()
+  }
+
+  @to_big().to_int()
+}
 
 // The same number in another system.
 pub fn Numeral.convert(self, system: System) -> Numeral fails Unwritable {
+  claim succeeds == system.is_writable(@value())
+  claim if succeeds { result.spells(system, @value()) }
+
   system.spell(@columns_in(system.places()))
 }
 
 fn Numeral.columns_in(self, places: Places) -> List<i128> {
+  claim places.value(result) == @value()
+
   if places == @system.places() { widened(@digits) } else { places.spread(@to_big()) }
 }
 
@@ -218,6 +311,7 @@ pub type Working {
   pub readonly carries: List<i128>,
   pub readonly result: Numeral,
 }
+  claim carries.explain(@result.system.places(), @columns, @carries, @result.digits)
 
 // A table with the highest place on the left, and blanks where nothing was carried.
 Working is Shown {
@@ -236,46 +330,138 @@ Working is Shown {
 }
 
 // Carries digits of any size or sign into standard form.
-pub fn System.tidy(self, digits: [Int]) -> Working fails Unwritable { @work_out(widened(digits)) }
+pub fn System.tidy(self, digits: [Int]) -> Working fails Unwritable {
+  claim succeeds == @is_writable(@value(digits))
+  claim if succeeds { result.result.spells(self, @value(digits)) }
+  claim if succeeds { is_padded(result.columns, digits) }
+  claim if fails Unwritable(e) { e.number.value() == @value(digits) }
+
+  @work_out(widened(digits))
+}
 
 fn System.work_out(self, take columns: List<i128>) -> Working fails Unwritable {
+  claim succeeds == @is_writable(@value(old columns))
+  claim if succeeds { result.result.spells(self, @value(old columns)) }
+  claim if succeeds { is_padded(result.columns, old columns) }
+  claim if fails Unwritable(e) { e.number.value() == @value(old columns) }
+
   numeral = @spell(columns)
   columns.grow_to(numeral.digits.size, 0)
+  proof @places().leading_zeros(columns, (old columns).size)
   Working { carries: carries.between(@places(), columns, numeral.digits), columns, result: numeral }
 }
 
 // Arithmetic answers in this numeral's system. If the other's places differ, it's first spread over
 // this one's.
 pub fn Numeral.add(self, other: Numeral) -> Working fails Unwritable {
+  claim succeeds == @system.is_writable(@value() + other.value())
+  claim if succeeds { result.result.spells(@system, @value() + other.value()) }
+
   @system.work_out(@columns_plus(other, 1))
 }
 
 pub fn Numeral.sub(self, other: Numeral) -> Working fails Unwritable {
+  claim succeeds == @system.is_writable(@value() - other.value())
+  claim if succeeds { result.result.spells(@system, @value() - other.value()) }
+
   @system.work_out(@columns_plus(other, -1))
 }
 
 // The carries are those made in adding up the rows of the long multiplication.
 pub fn Numeral.mul(self, other: Numeral) -> Working fails Unwritable {
+  claim succeeds == @system.is_writable(@value() * other.value())
+  claim if succeeds { result.result.spells(@system, @value() * other.value()) }
+
   places = @system.places()
   @system.work_out(product.columns(places, widened(@digits), other.columns_in(places)))
 }
 
 pub fn Numeral.neg(self) -> Working fails Unwritable {
+  claim succeeds == @system.is_writable(-@value())
+  claim if succeeds { result.result.spells(@system, -@value()) }
+
   @system.work_out(scaled(widened(@digits), -1))
 }
 
 // Returns -1, 0 or 1, as this number is less than, equal to or greater than the other.
 pub fn Numeral.compare(self, other: Numeral) -> Int {
+  claim result == (@value() - other.value()).sign()
+
   sign_of(@system.places(), @columns_plus(other, -1))
 }
 
 // Returns -1, 0 or 1, as this number is negative, zero or positive.
-pub fn Numeral.sign(self) -> Int { sign_of(@system.places(), widened(@digits)) }
+pub fn Numeral.sign(self) -> Int {
+  claim result == @value().sign()
+
+  sign_of(@system.places(), widened(@digits))
+}
 
 fn Numeral.columns_plus(self, other: Numeral, factor: Int) -> List<i128> {
+  claim @system.value(result) == @value() + factor * other.value()
+
   var columns = widened(@digits)
   add_row(edit columns, other.columns_in(@system.places()), factor)
   columns
 }
 
-fn widened(digits: [Int]) -> List<i128> { digits.map(digit => i128(digit)) }
+fn widened(digits: [Int]) -> List<i128> {
+  claim result == digits
+
+  digits.map(digit => i128(digit))
+}
+
+// The claims above are written in these terms, which are never compiled.
+
+// The sum of each digit times the worth of its place.
+pub spec fn System.value(self, digits: [Int]) -> Int { @places().value(digits) }
+
+pub spec fn System.is_standard(self, digits: [Int]) -> Bool {
+  match @kind {
+    :radix(set) => set.is_standard(digits)
+    :factorial => factorial.is_standard(digits) or factorial.is_standard(negated(digits))
+    :fibonacci => fibonacci.is_standard(digits) or fibonacci.is_standard(negated(digits))
+  }
+}
+
+// Some list of the system's digits is worth the number.
+pub spec fn System.is_writable(self, number: Int) -> Bool {
+  if @kind is :radix(set) { set.can_write(number) } else { true }
+}
+
+pub spec fn System.writes_everything(self) -> Bool {
+  every number: Whole { @is_writable(number.value) }
+}
+
+pub spec fn System.has_base(self, base: Int) -> Bool { @places() is :powers(own) and own == base }
+
+// The system has this base, and a digit for each remainder, counting up from the lowest.
+pub spec fn System.is_run(self, base: Int, lowest: Int) -> Bool {
+  @kind is :radix(set) and @has_base(base) and set.is_run(lowest)
+}
+
+// The system has this base, and just these digits.
+pub spec fn System.is_made_of(self, base: Int, digits: [Int]) -> Bool {
+  @kind is :radix(set)
+    and @has_base(base)
+    and every digit: Whole { set.has(digit.value) == digits.has(digit.value) }
+}
+
+// Some list of these digits is worth the number in this base.
+pub spec fn can_be_written(base: Int, digits: [Int], number: Int) -> Bool {
+  -i32.max_value() <= base <= i32.max_value()
+    and base.abs() >= 2
+    and gaps.can_write(base, digits, number)
+}
+
+pub spec fn Numeral.value(self) -> Int { @system.value(@digits) }
+
+pub spec fn Numeral.spells(self, system: System, number: Int) -> Bool {
+  identical(@system, system) and @value() == number
+}
+
+spec fn negated(digits: [Int]) -> [Int] { digits.map(digit => -digit) }
+
+spec fn is_padded(columns: [Int], digits: [Int]) -> Bool {
+  digits.is_prefix_of(columns) and every place in digits.size..columns.size { columns[place] == 0 }
+}

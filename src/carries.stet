@@ -5,14 +5,50 @@
 
 import ./places { Places }
 
-// Returns what was carried into each place. The digits have to be worth the same as the columns,
-// and be no longer.
+// Each digit is its column, plus the carry into its place, less what it paid for those above it.
+// Nothing comes into the lowest place, or leaves the highest.
+pub spec fn explain(places: Places, columns: [Int], carries: [Int], digits: [Int]) -> Bool {
+  carries.size == columns.size
+    and digits.size <= columns.size
+    and at(carries, 0) == 0
+    and every place, column in columns {
+      at(digits, place) == column + carries[place] - paid_by(places, carries, place)
+    }
+}
+
+spec fn paid_by(places: Places, carries: [Int], place: Int) -> Int {
+  match places {
+    :powers(base) => base * at(carries, place + 1)
+    :factorials => (place + 2) * at(carries, place + 1)
+    :fibonacci => (if place == 0 { 2 } else { 1 }) * at(carries, place + 1) + at(carries, place + 2)
+  }
+}
+
+spec fn at(list: [Int], place: Int) -> Int { list.get(place) else 0 }
+
+// Returns what was carried into each place.
 pub fn between(places: Places, columns: [i128], digits: [Int]) -> List<i128> {
-  require digits.size <= columns.size
+  proved require digits.size <= columns.size, places.value(digits) == places.value(columns)
+  claim explain(places, columns, result, digits)
 
   var carries = List.filled(columns.size, i128(0))
   var into_next: i128 = 0, into_second: i128 = 0
   for place, column in reverse columns {
+    invariant carries.size == columns.size
+    invariant into_next == at(carries, place), into_second == at(carries, place + 1)
+    invariant every done in place..columns.size {
+      at(digits, done) == columns[done] + carries[done] - paid_by(places, carries, done)
+    }
+
+    // What the lower places have lost is what they've paid for.
+    invariant places.value(columns[..place]) - places.value(digits[..min(place, digits.size)])
+      == into_next * places.weight(place)
+        + if places is :fibonacci and place > 0 {
+          into_second * places.weight(place - 1)
+        } else {
+          0
+        }
+
     paid = match places {
       :fibonacci => into_next * (if place == 0 { 2 } else { 1 }) + into_second
       else => into_next * places.radix(place)

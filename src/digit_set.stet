@@ -2,7 +2,7 @@
 // one digit that it can keep.
 
 import ./columns { largest }
-import ./places { Base, Places, Spelling, lowest_digit }
+import ./places { Base, Places, Spelling, Whole, lowest_digit }
 import ./sign { fold_top }
 
 part proofs/digit_set
@@ -34,6 +34,12 @@ pub spec fn DigitSet.has(self, digit: Int) -> Bool {
   }
 }
 
+pub spec fn DigitSet.is_run(self, lowest: Int) -> Bool {
+  every digit: Whole {
+    @has(digit.value) == (lowest <= digit.value < lowest + @base.abs())
+  }
+}
+
 pub spec fn DigitSet.value(self, digits: [Int]) -> Int { Places.powers(@base).value(digits) }
 
 // The digits are all in the set, and no leading ones are worth nothing together. If the set has 0,
@@ -52,7 +58,7 @@ pub spec fn DigitSet.can_write(self, number: Int) -> Bool {
 pub fn DigitSet.run(base: Base, lowest: i32) -> DigitSet {
   require -base.abs() < lowest <= 0
   claim result.base == base
-  claim every digit: Int { result.has(digit) == (lowest <= digit < lowest + base.abs()) }
+  claim result.is_run(lowest)
 
   DigitSet { base, reach: base.abs(), digits: :run(lowest) }
 }

@@ -105,6 +105,12 @@ pub fn Places.spread(self, number: big.Integer) -> List<i128> {
     radix = big.Integer.from_int(@radix(columns.size))
     division = rest.div_rem_truncated(radix) else panic("a radix is never 0")
     columns.push(division.remainder.to_i128() else panic("a remainder is less than its radix"))
+    proof quotient_shrinks(
+      rest.value(),
+      radix.value(),
+      division.quotient.value(),
+      division.remainder.value(),
+    )
     rest = division.quotient
   }
 

@@ -149,3 +149,42 @@ pub proof fn DigitSet.standard_is_unique(self, a: [Int], b: [Int]) {
   @splits_one_way(a[0], @value(a[1..]), b[0], @value(b[1..]))
   @standard_is_unique(a[1..], b[1..])
 }
+
+proof fn DigitSet.add_digit(self, number: Int, digit: Int) {
+  require @can_write(number), @has(digit)
+  claim @can_write(digit + @base * number)
+
+  prove every spelling: Spelling {
+    if @spells(spelling.digits, number) { @can_write(digit + @base * number) }
+  } by {
+    lowest_digit(@base, [digit] + spelling.digits)
+    @spelled_by(Spelling { digits: [digit] + spelling.digits }, digit + @base * number)
+  }
+}
+
+// The digits are those of a negative base, or are balanced.
+pub spec fn DigitSet.is_complete_run(self, lowest: Int) -> Bool {
+  @is_run(lowest) and ((@base < 0 and lowest == 0) or @base.abs() == 1 - 2 * lowest)
+}
+
+// Each carry is nearer zero than the last, except that -1 may be followed by 1.
+proof fn DigitSet.run_writes(self, lowest: Int, number: Int) {
+  require @is_complete_run(lowest)
+  claim @can_write(number)
+  decreases 2 * number.abs() + if number < 0 { 1 } else { 0 }
+
+  @spelled_by(Spelling { digits: [] }, 0)
+  if number == 0 { return }
+
+  digit = Whole { value: lowest + (number - lowest).floor_mod(@base.abs()) }
+  rest = (number - lowest).floor_div(@base.abs()) * @base.sign()
+  prove number == digit.value + @base * rest and @has(digit.value)
+  prove rest.abs() < number.abs() or (number < 0 and rest == -number)
+  @run_writes(lowest, rest)
+  @add_digit(rest, digit.value)
+}
+
+pub proof fn DigitSet.writes_everything(self, lowest: Int) {
+  require @is_complete_run(lowest)
+  claim every number: Whole { @can_write(number.value) } by { @run_writes(lowest, number.value) }
+}

@@ -117,3 +117,13 @@ pub proof fn lowest_digit(base: Base, digits: [Int]) {
 
   if digits.size > 1 { lowest_digit(base, digits[..digits.size - 1]) }
 }
+
+proof fn quotient_shrinks(number: Int, radix: Int, quotient: Int, remainder: Int) {
+  require number != 0, radix.abs() >= 2, quotient * radix + remainder == number
+  require remainder.abs() < radix.abs(), remainder * number >= 0
+  claim quotient.abs() < number.abs()
+
+  if quotient == 0 { return }
+  prove (quotient * radix).abs() >= 2 * quotient.abs() and (quotient * radix).abs() >= radix.abs()
+  prove if number > 0 { remainder >= 0 } else { remainder <= 0 }
+}
