@@ -460,6 +460,14 @@ pub spec fn Numeral.spells(self, system: System, number: Int) -> Bool {
   identical(@system, system) and @value() == number
 }
 
+// No integer has two standard spellings.
+pub proof fn System.standard_is_unique(self, a: [Int], b: [Int]) {
+  require @is_standard(a), @is_standard(b), @value(a) == @value(b)
+  claim a == b
+
+  if @kind is :radix(set) { set.standard_is_unique(a, b) } else { @signed_is_unique(a, b) }
+}
+
 spec fn negated(digits: [Int]) -> [Int] { digits.map(digit => -digit) }
 
 spec fn is_padded(columns: [Int], digits: [Int]) -> Bool {

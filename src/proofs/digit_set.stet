@@ -188,3 +188,10 @@ pub proof fn DigitSet.writes_everything(self, lowest: Int) {
   require @is_complete_run(lowest)
   claim every number: Whole { @can_write(number.value) } by { @run_writes(lowest, number.value) }
 }
+
+pub proof fn DigitSet.writes_standard(self, digits: [Int]) {
+  require @is_standard(digits)
+  claim @can_write(@value(digits))
+
+  @spelled_by(Spelling { digits }, @value(digits))
+}
