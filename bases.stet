@@ -123,12 +123,7 @@ pub fn System.custom(base: Int, digits: [Int], max_digit: i32 = default_max_digi
   claim if fails :cannot_write(number) { not can_be_written(base, digits, number) }
 
   if find_unwritable(base, digits, max_digit) is some(number) { fail :cannot_write(number) }
-  system = System.partial(base, digits, max_digit)
-  prove every number: Whole { system.is_writable(number.value) } by {
-    system.writes_what_its_digits_do(base, digits, number.value)
-  }
-
-  system
+  System.partial(base, digits, max_digit)
 }
 
 // Your own base and digits, which needn't write every integer, as 0 to 9 in base 10 don't. A call
@@ -194,9 +189,7 @@ fn System.standard_digits(self, columns: [i128]) -> List<i128>? {
   sign = if sign_of(@places(), columns) < 0 { -1 } else { 1 }
   magnitude = scaled(columns, sign)
   plain = if @kind is :factorial { factorial.tidy(magnitude) } else { fibonacci.tidy(magnitude) }
-  digits = scaled(plain, sign)
-  prove digits == plain or negated(digits) == plain
-  digits
+  scaled(plain, sign)
 }
 
 fn System.spell(self, columns: [i128]) -> Numeral fails Unwritable {

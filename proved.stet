@@ -6,7 +6,6 @@ pub fn there_and_back(numeral: Numeral, other: System) -> Numeral {
   claim succeeds == other.is_writable(numeral.value())
   claim if succeeds { result.digits == numeral.digits }
 
-  proof numeral.is_writable()
   back = numeral.convert(other).convert(numeral.system)
   proof numeral.system.standard_is_unique(back.digits, numeral.digits)
   back
@@ -16,7 +15,6 @@ pub fn there_and_back(numeral: Numeral, other: System) -> Numeral {
 pub fn tidy_again(numeral: Numeral) -> Numeral {
   claim succeeds and result.digits == numeral.digits
 
-  proof numeral.is_writable()
   again = numeral.system.tidy(numeral.digits).result
   proof numeral.system.standard_is_unique(again.digits, numeral.digits)
   again
@@ -27,7 +25,6 @@ pub fn add_then_sub(a: Numeral, b: Numeral) -> Numeral {
   claim succeeds == a.system.is_writable(a.value() + b.value())
   claim if succeeds { result.digits == a.digits }
 
-  proof a.is_writable()
   back = a.add(b).result.sub(b).result
   proof a.system.standard_is_unique(back.digits, a.digits)
   back

@@ -34,7 +34,6 @@ pub fn between(places: Places, columns: [i128], digits: [Int]) -> List<i128> {
   var carries = List.filled(columns.size, i128(0))
   var into_next: i128 = 0, into_second: i128 = 0
   for place, column in reverse columns {
-    invariant carries.size == columns.size
     invariant into_next == at(carries, place), into_second == at(carries, place + 1)
     invariant every done in place..columns.size {
       at(digits, done) == columns[done] + carries[done] - paid_by(places, carries, done)

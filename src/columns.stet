@@ -9,16 +9,9 @@ pub fn add_row(edit columns: List<i128>, row: [i128], factor: i128, from: Size =
   }
 
   columns.grow_to(from + row.size, 0)
-  prove every places: Places { places.value(columns) == places.value(old columns) } by {
-    places.leading_zeros(columns, (old columns).size)
-  }
+  prove every places: Places { places.value(columns) == places.value(old columns) }
 
   for at, digit in row {
-    invariant every places: Places {
-      places.value(columns)
-        == places.value(old columns) + factor * places.shifted_value(row[..at], from)
-    }
-
     spec before = columns
     columns[from + at] += factor * digit
     prove every places: Places {
@@ -41,9 +34,7 @@ pub fn scaled(columns: [i128], factor: i128) -> List<i128> {
 pub fn drop_leading_zeros(edit columns: List<i128>) {
   claim columns.is_prefix_of(old columns), columns.last() != 0
   claim every i in columns.size..(old columns).size { (old columns)[i] == 0 }
-  claim every places: Places { places.value(columns) == places.value(old columns) } by {
-    places.leading_zeros(old columns, columns.size)
-  }
+  claim every places: Places { places.value(columns) == places.value(old columns) }
 
   while columns.last() == 0 { _ = columns.pop() }
 }

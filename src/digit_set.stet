@@ -78,11 +78,7 @@ pub fn DigitSet.listed(base: Base, digits: [i32]) -> DigitSet fails Clash {
 
   var by_remainder = Map<Int, i32>(), reach = 0
   for at, digit in digits {
-    invariant reach >= 0
     invariant every d in digits[..at] { by_remainder.get(Int(d).floor_mod(base.abs())) == d }
-    invariant every key, d in by_remainder {
-      Int(d).floor_mod(base.abs()) == key and -reach <= d <= reach and digits.has(d)
-    }
 
     remainder = Int(digit).floor_mod(base.abs())
     if by_remainder.get(remainder) is some(first) and first != digit {
@@ -137,6 +133,8 @@ pub fn DigitSet.tidy(self, columns: [i128]) -> List<i128>? {
     spec rest = carry + @value(folded[place..])
     proof @top_outweighs(folded[place..], bound)
     proof lowest_digit(@base, folded[place..])
+
+    // If the whole can be written then so can the rest, so a rest with no last digit is final.
     proof @leads_on(whole, digits, rest)
     prove if @lacks_remainder(column + carry) { not @can_write(rest) } by {
       @needs_remainder(column + carry, @value(folded[place + 1..]))

@@ -27,7 +27,6 @@ pub fn tidy(columns: [i128]) -> List<i128> {
   prove carry >= 0 by { below_next_place(digits) }
 
   while carry > 0 {
-    invariant carry >= 0, every at, digit in digits { 0 <= digit <= at + 1 }
     invariant places.value(digits) + carry * places.weight(digits.size) == places.value(columns)
     decreases carry
 
@@ -50,10 +49,4 @@ proof fn below_next_place(digits: [Int]) {
 pub proof fn standard_is_greedy(digits: [Int]) {
   require is_standard(digits)
   claim Places.factorials.is_greedy(digits)
-
-  prove every size in 0..digits.size + 1 {
-    0 <= Places.factorials.value(digits[..size]) < Places.factorials.weight(size)
-  } by {
-    below_next_place(digits[..size])
-  }
 }

@@ -35,7 +35,6 @@ pub fn tidy(columns: [i128]) -> List<i128> {
   var here: i128 = 0, below: i128 = 0, follows_one = false
   for place in reverse 0..padded.size {
     invariant digits.size == padded.size, has_lone_ones(digits)
-    invariant every lower in 0..place { digits[lower] == 0 }
     invariant follows_one == (digits.get(place) == 1)
     invariant places.value(digits) + with_window(padded[..place], here, below)
       == places.value(columns)
@@ -67,7 +66,6 @@ fn headroom(bound: i128) -> Size {
 
   var places = 1, room: i128 = 1
   while room < bound {
-    invariant places % 2 == 1, places >= 1, room == 1 << (places / 2)
     decreases bound - room
 
     places += 2
@@ -84,21 +82,7 @@ proof fn doubles_every_two(place: Int, times: Int) {
   if times > 0 { doubles_every_two(place, times - 1) }
 }
 
-proof fn below_next_place(digits: [Int]) {
-  require has_lone_ones(digits)
-  claim 0 <= Places.fibonacci.value(digits) < Places.fibonacci.weight(digits.size)
-
-  if digits.size > 0 { below_next_place(digits[..digits.size - 1]) }
-  if digits.size > 1 { below_next_place(digits[..digits.size - 2]) }
-}
-
 pub proof fn standard_is_greedy(digits: [Int]) {
   require is_standard(digits)
   claim Places.fibonacci.is_greedy(digits)
-
-  prove every size in 0..digits.size + 1 {
-    0 <= Places.fibonacci.value(digits[..size]) < Places.fibonacci.weight(size)
-  } by {
-    below_next_place(digits[..size])
-  }
 }

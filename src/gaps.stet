@@ -26,17 +26,10 @@ pub fn nearest_gap(base: Base, digits: [i32]) -> Int? {
   }
 
   var limit = 1
-  for at, digit in digits {
-    invariant limit >= 1, every earlier in digits[..at] { -limit < 2 * earlier < limit }
-
-    limit = max(limit, 2 * Int(digit).abs() + 1)
-  }
+  for digit in digits { limit = max(limit, 2 * Int(digit).abs() + 1) }
 
   is_written = written_up_to(base, digits, limit)
-  proof writes_zero(base, digits)
   for distance in 1..limit + 1 {
-    invariant every nearer in 1 - distance..distance { can_write(base, digits, nearer) }
-
     if not is_written[limit + distance] { return distance }
     if not is_written[limit - distance] { return -distance }
   }

@@ -84,7 +84,6 @@ fn evaluate_fibonacci(columns: [i128]) -> big.Integer {
     invariant with_window(columns[..place], here.value(), below.value())
       == Places.fibonacci.value(columns)
 
-    proof window_moves_down(columns[..place + 1], here.value(), below.value())
     (here, below) = (here.add(below).add(big.Integer.from_i128(column)), here)
   }
 
@@ -139,7 +138,6 @@ fn spread_fibonacci(number: big.Integer) -> List<i128> {
     invariant weight.value() == places.weight(place), below.value() == places.weight(place - 1)
     invariant 0 <= rest.value() < weight.value()
     invariant places.value(columns) + sign * rest.value() == number.value()
-    invariant every i in 0..place { columns[i] == 0 }
 
     proof places.change_digit(columns, place, sign)
     (weight, below) = (below, weight.sub(below))

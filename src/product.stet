@@ -23,6 +23,7 @@ fn power_columns(left: [i128], right: [i128]) -> List<i128> {
 
   var total = List<i128>()
   for place, digit in right {
+    // The rows so far make the product with the digits so far.
     invariant every base: Base { is_product(:powers(base), total, left, right[..place]) }
 
     proof shifts_multiply(left, place)

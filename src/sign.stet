@@ -32,6 +32,7 @@ pub fn fold_top(places: Places, columns: [i128], bound: i128) -> Top {
 
   var place = columns.size, amount: i128 = 0
   while place > 0 and amount.abs() <= bound {
+    // The amount stands for all the columns that have been merged.
     invariant places.value(columns)
       == places.value(columns[..place]) + amount * places.weight(place)
 
@@ -53,7 +54,6 @@ pub fn fibonacci_sign(columns: [i128], above: i128, on_top: i128, bound: i128) -
     invariant with_window(columns[..at], here, below) == with_window(columns, above, on_top)
 
     proof window_outweighs(columns[..at + 1], here, below, bound)
-    proof window_moves_down(columns[..at + 1], here, below)
     if here > bound and below > bound { return 1 }
     if here < -bound and below < -bound { return -1 }
     (here, below) = (here + below + column, here)

@@ -23,8 +23,6 @@ spec fn DigitSet.is_trail(self, carries: [Int], next: Int) -> Bool {
 proof fn DigitSet.carry_stays_small(self, total: Int, digit: Int, carry: Int, bound: Int) {
   require @has(digit), digit + @base * carry == total, total.abs() + @reach <= 2 * bound
   claim -bound <= carry <= bound
-
-  prove -@reach <= digit <= @reach
 }
 
 proof fn same_remainder(base: Base, number: Int, times: Int) {
@@ -42,11 +40,6 @@ proof fn DigitSet.splits_one_way(self, a: Int, a_rest: Int, b: Int, b_rest: Int)
 
 spec fn DigitSet.spells(self, digits: [Int], number: Int) -> Bool {
   @value(digits) == number and every digit in digits { @has(digit) }
-}
-
-proof fn DigitSet.spelled_by(self, spelling: Spelling, number: Int) {
-  require @spells(spelling.digits, number)
-  claim @can_write(number)
 }
 
 proof fn DigitSet.needs_remainder(self, number: Int, times: Int) {
@@ -75,7 +68,6 @@ proof fn DigitSet.leads_on(self, start: Int, digits: [Int], rest: Int) {
   } by {
     lowest_digit(@base, spelling.digits)
     @splits_one_way(digit, rest, spelling.digits[0], @value(spelling.digits[1..]))
-    @spelled_by(Spelling { digits: spelling.digits[1..] }, rest)
   }
 }
 
@@ -93,7 +85,6 @@ proof fn DigitSet.leads_under(self, start: Int, low: [Int], high: [Int]) {
 
   digit = low.last() else return
   lowest_digit(@base, [digit] + high)
-  prove @is_standard([digit] + high)
   @leads_under(start, low[..low.size - 1], [digit] + high)
 }
 
@@ -102,7 +93,6 @@ proof fn DigitSet.leads_to_standard(self, start: Int, digits: [Int]) {
   claim @value(digits) == start, @is_standard(digits), @can_write(start)
 
   @leads_under(start, digits, [])
-  @spelled_by(Spelling { digits }, start)
 }
 
 proof fn DigitSet.top_outweighs(self, columns: [Int], bound: Int) {
@@ -141,8 +131,6 @@ pub proof fn DigitSet.standard_is_unique(self, a: [Int], b: [Int]) {
   require @is_standard(a), @is_standard(b), @value(a) == @value(b)
   claim a == b
 
-  prove (a.size == 0) == (@value(a[0..]) == 0) and (b.size == 0) == (@value(b[0..]) == 0)
-
   if a.size == 0 { return }
   lowest_digit(@base, a)
   lowest_digit(@base, b)
@@ -158,7 +146,6 @@ proof fn DigitSet.add_digit(self, number: Int, digit: Int) {
     if @spells(spelling.digits, number) { @can_write(digit + @base * number) }
   } by {
     lowest_digit(@base, [digit] + spelling.digits)
-    @spelled_by(Spelling { digits: [digit] + spelling.digits }, digit + @base * number)
   }
 }
 
@@ -173,13 +160,10 @@ proof fn DigitSet.run_writes(self, lowest: Int, number: Int) {
   claim @can_write(number)
   decreases 2 * number.abs() + if number < 0 { 1 } else { 0 }
 
-  @spelled_by(Spelling { digits: [] }, 0)
   if number == 0 { return }
 
   digit = Whole { value: lowest + (number - lowest).floor_mod(@base.abs()) }
   rest = (number - lowest).floor_div(@base.abs()) * @base.sign()
-  prove number == digit.value + @base * rest and @has(digit.value)
-  prove rest.abs() < number.abs() or (number < 0 and rest == -number)
   @run_writes(lowest, rest)
   @add_digit(rest, digit.value)
 }
@@ -187,11 +171,4 @@ proof fn DigitSet.run_writes(self, lowest: Int, number: Int) {
 pub proof fn DigitSet.writes_everything(self, lowest: Int) {
   require @is_complete_run(lowest)
   claim every number: Whole { @can_write(number.value) } by { @run_writes(lowest, number.value) }
-}
-
-pub proof fn DigitSet.writes_standard(self, digits: [Int]) {
-  require @is_standard(digits)
-  claim @can_write(@value(digits))
-
-  @spelled_by(Spelling { digits }, @value(digits))
 }

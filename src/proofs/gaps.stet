@@ -4,16 +4,7 @@ spec fn spells(base: Base, digits: [Int], spelling: [Int], number: Int) -> Bool 
   Places.powers(base).value(spelling) == number and every digit in spelling { digits.has(digit) }
 }
 
-proof fn spelled_by(base: Base, digits: [Int], spelling: Spelling, number: Int) {
-  require spells(base, digits, spelling.digits, number)
-  claim can_write(base, digits, number)
-}
-
-proof fn writes_zero(base: Base, digits: [Int]) {
-  claim can_write(base, digits, 0)
-
-  spelled_by(base, digits, Spelling { digits: [] }, 0)
-}
+proof fn writes_zero(base: Base, digits: [Int]) { claim can_write(base, digits, 0) }
 
 proof fn add_digit(base: Base, digits: [Int], number: Int, digit: Int) {
   require can_write(base, digits, number), digits.has(digit)
@@ -25,7 +16,6 @@ proof fn add_digit(base: Base, digits: [Int], number: Int, digit: Int) {
     }
   } by {
     lowest_digit(base, [digit] + spelling.digits)
-    spelled_by(base, digits, Spelling { digits: [digit] + spelling.digits }, number * base + digit)
   }
 }
 
@@ -54,11 +44,7 @@ proof fn marks_spelling(base: Base, digits: [Int], marks: [Bool], limit: Int, sp
 
   if spelling.size == 0 { return }
   lowest_digit(base, spelling)
-  rest = Places.powers(base).value(spelling[1..])
-  prove -limit < spelling[0] < limit
-  prove -limit <= rest <= limit
   marks_spelling(base, digits, marks, limit, spelling[1..])
-  prove marks_all_after(marks, limit, rest * base, digits)
 }
 
 proof fn marks_every_writable(base: Base, digits: [Int], marks: [Bool], limit: Int, number: Int) {
@@ -80,8 +66,6 @@ proof fn base_is_small(base: Base, digits: [Int], limit: Int) {
 
   past = (limit + 1) / 2
   has_last_digit(base, digits, past)
-  last = digits.first_where(digit => (past - digit) % base == 0) else 0
-  prove 0 < past - last <= limit and (past - last) % base == 0
 }
 
 // Any larger number has a last digit, and what's left is nearer zero.

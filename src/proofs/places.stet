@@ -60,8 +60,6 @@ pub proof fn window_outweighs(columns: [Int], above: Int, on_top: Int, bound: In
   require bound >= 0, every column in columns { -bound <= column <= bound }
   claim if above > bound and on_top > bound { with_window(columns, above, on_top) > 0 }
   claim if above < -bound and on_top < -bound { with_window(columns, above, on_top) < 0 }
-
-  below_second_place(columns, bound)
 }
 
 // Each digit is as large as it could be, since those below it come to less than its place is worth.
@@ -76,7 +74,6 @@ proof fn Places.greedy_digits_match(self, a: [Int], b: [Int]) {
 
   if a.size == 0 { return }
   top = a.size - 1
-  prove 0 <= @value(a[..top]) < @weight(top) and 0 <= @value(b[..top]) < @weight(top)
   prove a[top] == b[top]
   @greedy_digits_match(a[..top], b[..top])
 }
@@ -94,9 +91,6 @@ proof fn Places.longer_is_larger(self, a: [Int], b: [Int]) {
 
   top = b.size - 1
   @weight_grows(a.size, top)
-  prove @value(a[..a.size]) < @weight(a.size)
-  prove 0 <= @value(b[..top]) < @weight(top) and 0 <= @value(b[..b.size])
-  prove b[top] >= 1
 }
 
 pub proof fn Places.greedy_is_unique(self, a: [Int], b: [Int]) {
@@ -122,8 +116,4 @@ proof fn quotient_shrinks(number: Int, radix: Int, quotient: Int, remainder: Int
   require number != 0, radix.abs() >= 2, quotient * radix + remainder == number
   require remainder.abs() < radix.abs(), remainder * number >= 0
   claim quotient.abs() < number.abs()
-
-  if quotient == 0 { return }
-  prove (quotient * radix).abs() >= 2 * quotient.abs() and (quotient * radix).abs() >= radix.abs()
-  prove if number > 0 { remainder >= 0 } else { remainder <= 0 }
 }

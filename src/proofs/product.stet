@@ -4,35 +4,11 @@ spec fn is_product(places: Places, columns: [Int], left: [Int], right: [Int]) ->
   places.value(columns) == places.value(left) * places.value(right)
 }
 
-proof fn powers_multiply(base: Base, i: Int, j: Int) {
-  spec places = Places.powers(base)
-
-  require i >= 0, j >= 0
-
-  claim places.weight(i + j) == places.weight(i) * places.weight(j)
-
-  if j > 0 { powers_multiply(base, i, j - 1) }
-}
-
-proof fn shift_multiplies(base: Base, row: [Int], place: Int) {
-  spec places = Places.powers(base)
-
-  require place >= 0
-
-  claim places.shifted_value(row, place) == places.value(row) * places.weight(place)
-
-  if row.size == 0 { return }
-  shift_multiplies(base, row[..row.size - 1], place)
-  powers_multiply(base, place, row.size - 1)
-}
-
 proof fn shifts_multiply(row: [Int], place: Int) {
   require place >= 0
   claim every base: Base {
     Places.powers(base).shifted_value(row, place)
       == Places.powers(base).value(row) * Places.powers(base).weight(place)
-  } by {
-    shift_multiplies(base, row, place)
   }
 }
 
@@ -56,7 +32,6 @@ proof fn fibonaccis_multiply(i: Int, j: Int) {
   if j < 2 { return }
   fibonaccis_multiply(i, j - 1)
   fibonaccis_multiply(i, j - 2)
-  prove two_below(j) == two_below(j - 1) + two_below(j - 2)
 }
 
 proof fn row_times_place(row: [Int], place: Int) {
