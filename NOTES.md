@@ -15,3 +15,15 @@
 4. Converting to another system and back gives the digits that I started with.
 5. If my digit set can't write some number, I'm told that number, and it really can't be written.
 6. Carrying never loops forever.
+
+## Other rules
+- Zero is the empty list of digits even in a set without 0, so it's never reported as unwritable.
+- In a set without 0, the standard spelling is the shortest: no leading digits are worth 0 together.
+- If n and -n are the nearest unwritable numbers, the positive one is reported.
+- A digit that's listed twice in a set counts once.
+- `from_digits` and `parse` accept leading zeros. In `parse` and `read_digits`, a minus sign in front
+  negates every digit, in any system, and spaces aren't allowed.
+- `==` on numerals also compares their systems, and a custom system is never `==` to a built-in one,
+  even with the same digits. `compare` looks only at values.
+- A product's carries are those from adding up its rows. In factorial places each row is tidied as
+  it's made, and those carries aren't recorded.

@@ -1,3 +1,102 @@
 # bases
 
-Arithmetic on integers in negative bases, signed digits, factorial places and Fibonacci places.
+A Stet package for integers written in negative bases, signed digits, factorial places or Fibonacci
+places. It adds, subtracts, multiplies and compares them in their own digits, at any length, and
+shows the carries.
+
+Add it to your project with `stet add PATH/TO/THIS/FOLDER you/bases`, and then:
+
+```stet
+import you/bases { System }
+
+fn main() {
+  negabinary = System.negative(-2)
+  sum = negabinary.from_int(7).add(negabinary.parse("110111"))
+  Console.print("{sum.result} is {sum.result.to_big()}")
+  Console.print("{sum}")
+
+  // Lists start at the lowest place, so this is 3 × 1 + 0 × 2 + 2 × 3.
+  nine = System.fibonacci().tidy([3, 0, 2]).result
+  Console.print("{nine} is {nine.convert(System.balanced(3))} in balanced ternary")
+
+  _ = System.custom(3, [0, 1, -4]) catch e { Console.print("{e}") }
+}
+```
+```text
+1110 is -6
+place      5  4  3  2   1  0
+column     1  2  1  1   2  2
+carry in  -1           -1
+digit            1  1   1  0
+
+10001 is 100 in balanced ternary
+these digits can't write 2
+```
+demo/main.stet goes on to weigh with two pans and to number arrangements.
+
+## Systems
+| Call | Places are worth | Digits |
+|-|-|-|
+| `System.negative(-2)` | 1, -2, 4, … for any base of -2 or less | from 0 up |
+| `System.balanced(3)` | 1, 3, 9, … for any odd base | as many below 0 as above |
+| `System.factorial()` | 1, 2, 6, 24, … | up to 1, 2, 3, 4, … |
+| `System.fibonacci()` | 1, 2, 3, 5, 8, … | 0 and 1, with no two 1s together |
+| `System.custom(base, digits)` | powers of your base | yours, which have to write every integer |
+| `System.partial(base, digits)` | powers of your base | yours, which needn't |
+
+`custom` fails with `:cannot_write(n)` for the nearest integer to zero that the digits miss, and
+`find_unwritable(base, digits)` finds that number without making a system. In a `partial` system,
+such as ordinary decimal, `can_write(n)` checks one number, and a call whose answer can't be written
+fails with `Unwritable { number }`. A set needn't have 0, but no two of its digits may differ by a
+multiple of the base.
+
+## Numerals
+| Call | What it does |
+|-|-|
+| `system.from_int(n)`, `from_big(n)` | Spells an Int or a `big.Integer` |
+| `system.from_digits(list)`, `parse(text)` | Takes a standard spelling, and refuses any other |
+| `system.tidy(list)` | Carries digits of any size or sign into standard form, and returns a Working |
+| `read_digits(text)` | Reads any digits, such as `1(-1)(25)`, into a list for `tidy` |
+| `a.add(b)`, `sub(b)`, `mul(b)`, `neg()` | Returns a Working in a's system. b may be in another |
+| `a.compare(b)`, `sign()` | Returns -1, 0 or 1 |
+| `a.convert(system)`, `to_int()`, `to_big()` | Gives the same number in another form |
+| `a.digits`, `"{a}"` | The digits from the lowest place, or as text from the highest |
+
+Zero has no digits, and prints as `0`. A digit outside 0 to 9 prints in parentheses. A negative
+factorial or Fibonacci number has every digit negated, and prints with one minus sign.
+
+A Working has the `result`, the untidy `columns`, and the `carries` into each place, and prints as
+the table above. A negative carry is a borrow. A carry of 1 costs the place below its radix, or in
+Fibonacci places, 1 from each of the two places below (2 from place 0, for a carry into place 1).
+Fibonacci carries go both ways, so each is the net amount.
+
+## Sizes
+Tidying, adding, subtracting and comparing take time in proportion to the length, which is 0.1 s or
+less for a million digits. Multiplying and converting take its square: 10,000 digits multiply in
+about 0.1 s, or 1 s in factorial places. `to_int`, `to_big`, mixing different places in one sum, and
+reporting an `Unwritable` number all count as converting.
+
+A base is at most 2,147,483,647 either side of zero. A custom digit is at most a million either
+side, since checking a set visits every integer up to twice its largest digit. Pass `max_digit` to
+raise that as far as a base goes. The check also slows down with each spare digit, and takes seconds
+for 100,000 digits in base 10.
+
+## What's proved
+These hold for every system and every length:
+- Tidying keeps the value, and its carries lead from the digits you gave to the result's, place by
+  place. The carries of a sum, a difference or a product lead from its columns to its result.
+- Every Numeral is in standard form, and no integer has two standard spellings in one system.
+- Sums, differences, products, negations, comparisons and conversions are exact. Converting to
+  another system and back gives the same digits.
+- Those calls only fail if no list of the system's digits is worth the answer, and so never in a
+  system that isn't `partial`. When `tidy` fails, it names the value of the digits that it was given.
+- A number that `custom` or `find_unwritable` reports can't be written. `find_unwritable` reports one
+  whenever there is one, and none is nearer zero. A set that `custom` accepts writes every integer.
+- Every loop ends.
+
+The proofs are about calls that return or fail. Overflow is checked at run time, and would panic
+rather than give a wrong answer. Tests with the largest digits and bases haven't caused one.
+
+These are only tested: printing and parsing, that `from_digits` takes every standard spelling, that
+`custom` and `partial` take every set that they should, and the speeds above. The tests also compare
+the arithmetic with big integers, and make each recorded carry by hand.

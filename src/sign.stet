@@ -4,7 +4,7 @@
 // until it has either grown too large for them or reached the bottom.
 
 import ./columns { largest }
-import ./places { Places, window_moves_down, window_outweighs, with_window }
+import ./places { Places, window_outweighs, with_window }
 
 // Returns -1, 0 or 1.
 pub fn sign_of(places: Places, columns: [i128]) -> Int {
