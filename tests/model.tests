@@ -102,3 +102,50 @@ pub fn Sample.is_explained(self, working: Working) -> Bool {
   while columns.last() == 0 { _ = columns.pop() }
   columns == working.result.digits.map(digit => i128(digit))
 }
+
+// The digits that the other numeral brings to a sum or a product in this system. They're its own if
+// the places are worth the same. If not, each place from the top takes as much as fits.
+pub fn Sample.row_of(self, other: Sample, digits: [Int]) -> List<Int> {
+  if @weights(4) == other.weights(4) { copy digits } else { @plain_digits(other.worth(digits)) }
+}
+
+fn Sample.plain_digits(self, number: big.Integer) -> List<Int> {
+  var count = 1
+  while @weights(count)[count - 1].abs().compare(number.abs()) <= 0 { count *= 2 }
+
+  var digits = List.filled(count, 0), rest = number
+  for place, weight in reverse @weights(count) {
+    division = rest.div_rem_truncated(weight) else panic("no place is worth 0")
+    digits[place] = division.quotient.to_int() else panic("a digit is small")
+    rest = division.remainder
+  }
+
+  while digits.last() == 0 { _ = digits.pop() }
+  digits
+}
+
+// Long multiplication, with nothing carried between the rows and no leading zeros.
+pub fn Sample.product_columns(self, left: [Int], right: [Int]) -> List<i128> {
+  var columns = List.filled(left.size + right.size, i128(0))
+  for j, factor in right {
+    if self is :factorial {
+      row = @plain_digits(@worth(left).mul(@weights(j + 1)[j]))
+      columns.grow_to(row.size, 0)
+      for place, digit in row { columns[place] += i128(digit) * factor }
+      continue
+    }
+
+    for i, digit in left {
+      for place in @places_of_product(i, j) { columns[place] += i128(digit) * factor }
+    }
+  }
+
+  while columns.last() == 0 { _ = columns.pop() }
+  columns
+}
+
+// The places that add up to the product of two places. In Fibonacci places, 5 × 8 is 34 + 5 + 1.
+fn Sample.places_of_product(self, i: Int, j: Int) -> List<Int> {
+  if self is not :fibonacci or i == 0 or j == 0 { return [i + j] }
+  [i + j] + @places_of_product(max(i - 2, 0), max(j - 2, 0))
+}
