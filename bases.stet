@@ -204,6 +204,7 @@ fn System.spell(self, columns: [i128]) -> Numeral fails Unwritable {
 pub fn System.from_int(self, number: Int) -> Numeral fails Unwritable {
   claim succeeds == @is_writable(number)
   claim if succeeds { result.spells(self, number) }
+  claim if fails Unwritable(e) { e.number.value() == number }
 
   @spell([number])
 }
@@ -211,6 +212,7 @@ pub fn System.from_int(self, number: Int) -> Numeral fails Unwritable {
 pub fn System.from_big(self, number: big.Integer) -> Numeral fails Unwritable {
   claim succeeds == @is_writable(number.value())
   claim if succeeds { result.spells(self, number.value()) }
+  claim if fails Unwritable(e) { e.number.value() == number.value() }
 
   @spell(@places().spread(number))
 }
@@ -282,6 +284,7 @@ pub fn Numeral.to_int(self) -> Int? {
 pub fn Numeral.convert(self, system: System) -> Numeral fails Unwritable {
   claim succeeds == system.is_writable(@value())
   claim if succeeds { result.spells(system, @value()) }
+  claim if fails Unwritable(e) { e.number.value() == @value() }
 
   system.spell(@columns_in(system.places()))
 }
@@ -349,6 +352,7 @@ fn System.work_out(self, take columns: List<i128>) -> Working fails Unwritable {
 pub fn Numeral.add(self, other: Numeral) -> Working fails Unwritable {
   claim succeeds == @system.is_writable(@value() + other.value())
   claim if succeeds { result.result.spells(@system, @value() + other.value()) }
+  claim if fails Unwritable(e) { e.number.value() == @value() + other.value() }
 
   @system.work_out(@columns_plus(other, 1))
 }
@@ -356,6 +360,7 @@ pub fn Numeral.add(self, other: Numeral) -> Working fails Unwritable {
 pub fn Numeral.sub(self, other: Numeral) -> Working fails Unwritable {
   claim succeeds == @system.is_writable(@value() - other.value())
   claim if succeeds { result.result.spells(@system, @value() - other.value()) }
+  claim if fails Unwritable(e) { e.number.value() == @value() - other.value() }
 
   @system.work_out(@columns_plus(other, -1))
 }
@@ -364,6 +369,7 @@ pub fn Numeral.sub(self, other: Numeral) -> Working fails Unwritable {
 pub fn Numeral.mul(self, other: Numeral) -> Working fails Unwritable {
   claim succeeds == @system.is_writable(@value() * other.value())
   claim if succeeds { result.result.spells(@system, @value() * other.value()) }
+  claim if fails Unwritable(e) { e.number.value() == @value() * other.value() }
 
   places = @system.places()
   @system.work_out(product.columns(places, widened(@digits), other.columns_in(places)))
@@ -372,6 +378,7 @@ pub fn Numeral.mul(self, other: Numeral) -> Working fails Unwritable {
 pub fn Numeral.neg(self) -> Working fails Unwritable {
   claim succeeds == @system.is_writable(-@value())
   claim if succeeds { result.result.spells(@system, -@value()) }
+  claim if fails Unwritable(e) { e.number.value() == -@value() }
 
   @system.work_out(scaled(widened(@digits), -1))
 }

@@ -123,3 +123,18 @@ test "a partial system only fails if the answer can't be written" {
   expect two.compare(five) == -1
   expect five.add(System.fibonacci().from_int(-3)).result == two
 }
+
+fn unwritable(number: Int) -> Unwritable { Unwritable { number: big.Integer.from_int(number) } }
+
+test "each call that fails names the answer that it couldn't write" {
+  cantor = System.partial(3, [0, 2])
+  (two, six) = (cantor.from_int(2), cantor.from_int(6))
+  expect cantor.from_int(5) fails unwritable(5)
+  expect cantor.from_big(big.Integer.from_int(-7)) fails unwritable(-7)
+  expect six.add(six) fails unwritable(12)
+  expect six.sub(two) fails unwritable(4)
+  expect six.mul(six) fails unwritable(36)
+  expect six.neg() fails unwritable(-6)
+  expect six.add(System.factorial().from_int(-1)) fails unwritable(5)
+  expect six.mul(System.fibonacci().from_int(-4)) fails unwritable(-24)
+}
