@@ -9,7 +9,7 @@ import big
 import unicode
 import ./src/carries
 import ./src/columns { add_row, drop_leading_zeros, scaled }
-import ./src/digit_set { Clash, DigitSet }
+import ./src/digit_set { Clash, DigitSet, is_clash }
 import ./src/factorial
 import ./src/fibonacci
 import ./src/gaps
@@ -116,11 +116,14 @@ pub fn System.fibonacci() -> System {
 // :cannot_write and the number that find_unwritable gives.
 pub fn System.custom(base: Int, digits: [Int], max_digit: i32 = default_max_digit) -> System
     fails BadSystem {
+  spec is_in_range = is_base(base) and are_small(digits, max_digit)
+  claim succeeds == (is_in_range and is_complete(base, digits) and not any_clash(base, digits))
   claim if succeeds {
     result.writes_everything() and result.is_made_of(base, digits)
   }
 
-  claim if fails :cannot_write(number) { not can_be_written(base, digits, number) }
+  claim if is_in_range and not is_complete(base, digits) { fails :cannot_write(_) }
+  claim if fails BadSystem(reason) { is_true_of(reason, base, digits, max_digit) }
 
   if find_unwritable(base, digits, max_digit) is some(number) { fail :cannot_write(number) }
   System.partial(base, digits, max_digit)
@@ -130,7 +133,9 @@ pub fn System.custom(base: Int, digits: [Int], max_digit: i32 = default_max_digi
 // whose answer they can't write fails with Unwritable.
 pub fn System.partial(base: Int, digits: [Int], max_digit: i32 = default_max_digit) -> System
     fails BadSystem {
+  claim succeeds == (is_base(base) and are_small(digits, max_digit) and not any_clash(base, digits))
   claim if succeeds { result.is_made_of(base, digits) }
+  claim if fails BadSystem(reason) { is_true_of(reason, base, digits, max_digit) }
 
   // Two digits with the same remainder would leave a column a choice of which to keep.
   set = DigitSet.listed(checked_base(base), checked_digits(digits, max_digit)) catch Clash(clash) {
@@ -144,17 +149,12 @@ pub fn System.partial(base: Int, digits: [Int], max_digit: i32 = default_max_dig
 // two that are as near, it's the positive one.
 pub fn find_unwritable(base: Int, digits: [Int], max_digit: i32 = default_max_digit) -> Int?
     fails BadSystem {
-  claim succeeds
-    == (Base.of(base) is not none
-      and every digit in digits { -Int(max_digit) <= digit <= max_digit })
+  claim succeeds == (is_base(base) and are_small(digits, max_digit))
   claim if succeeds {
-    if result is some(gap) {
-      not can_be_written(base, digits, gap)
-        and every nearer in 1 - gap.abs()..gap.abs() { can_be_written(base, digits, nearer) }
-    } else {
-      every number: Whole { can_be_written(base, digits, number.value) }
-    }
+    if result is some(gap) { is_first_gap(base, digits, gap) } else { is_complete(base, digits) }
   }
+
+  claim if fails BadSystem(reason) { is_true_of(reason, base, digits, max_digit) }
 
   gaps.nearest_gap(checked_base(base), checked_digits(digits, max_digit))
 }
@@ -449,9 +449,41 @@ pub spec fn System.is_made_of(self, base: Int, digits: [Int]) -> Bool {
 
 // Some list of these digits is worth the number in this base.
 pub spec fn can_be_written(base: Int, digits: [Int], number: Int) -> Bool {
-  -i32.max_value() <= base <= i32.max_value()
-    and base.abs() >= 2
-    and gaps.can_write(base, digits, number)
+  is_base(base) and gaps.can_write(base, digits, number)
+}
+
+pub spec fn is_complete(base: Int, digits: [Int]) -> Bool {
+  every number: Whole { can_be_written(base, digits, number.value) }
+}
+
+// It's the first of 0, 1, -1, 2, -2, … that these digits can't write.
+pub spec fn is_first_gap(base: Int, digits: [Int], gap: Int) -> Bool {
+  not can_be_written(base, digits, gap)
+    and (every nearer in 1 - gap.abs()..gap.abs() { can_be_written(base, digits, nearer) })
+    and (gap > 0 or can_be_written(base, digits, -gap))
+}
+
+pub spec fn is_base(base: Int) -> Bool { 2 <= base.abs() <= 2_147_483_647 }
+
+pub spec fn are_small(digits: [Int], max_digit: Int) -> Bool {
+  every digit in digits { digit.abs() <= max_digit }
+}
+
+pub spec fn any_clash(base: Int, digits: [Int]) -> Bool {
+  any a in digits {
+    any b in digits { is_clash(base, a, b) }
+  }
+}
+
+// The reason for refusing this base and these digits is a true one.
+pub spec fn is_true_of(reason: BadSystem, base: Int, digits: [Int], max_digit: Int) -> Bool {
+  match reason {
+    :base_out_of_range(named) => named == base and not is_base(base)
+    :base_not_negative(_) | :base_not_odd(_) => false
+    :digit_too_large(digit) => digits.has(digit) and digit.abs() > max_digit
+    :cannot_write(number) => is_base(base) and is_first_gap(base, digits, number)
+    :same_remainder(a, b) => digits.has(a) and digits.has(b) and is_clash(base, a, b)
+  }
 }
 
 pub spec fn Numeral.value(self) -> Int { @system.value(@digits) }

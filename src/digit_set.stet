@@ -26,6 +26,10 @@ type Digits = run(i32) | listed(Frozen<Map<Int, i32>>)
 // Two digits that differ by a multiple of the base.
 pub data Clash { first: i32, second: i32 }
 
+pub spec fn is_clash(base: Int, a: Int, b: Int) -> Bool {
+  base != 0 and a != b and (a - b) % base == 0
+}
+
 pub spec fn DigitSet.has(self, digit: Int) -> Bool {
   match @digits {
     :run(lowest) => lowest <= digit < lowest + @base.abs()
@@ -76,6 +80,18 @@ pub fn DigitSet.listed(base: Base, digits: [i32]) -> DigitSet fails Clash {
     }
   }
 
+  claim if succeeds {
+    every a in digits {
+      every b in digits { not is_clash(base, a, b) }
+    }
+  }
+
+  claim if fails Clash(clash) {
+    digits.has(clash.first)
+      and digits.has(clash.second)
+      and is_clash(base, clash.first, clash.second)
+  }
+
   var by_remainder = Map<Int, i32>(), reach = 0
   for at, digit in digits {
     invariant every d in digits[..at] { by_remainder.get(Int(d).floor_mod(base.abs())) == d }
@@ -89,6 +105,7 @@ pub fn DigitSet.listed(base: Base, digits: [i32]) -> DigitSet fails Clash {
     reach = max(reach, Int(digit).abs())
   }
 
+  proof clashes_share_remainders(base, digits)
   DigitSet { base, reach, digits: :listed(Frozen.of(by_remainder)) }
 }
 

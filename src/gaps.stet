@@ -20,7 +20,8 @@ pub spec fn can_write(base: Base, digits: [Int], number: Int) -> Bool {
 pub fn nearest_gap(base: Base, digits: [i32]) -> Int? {
   claim if result is some(gap) {
     not can_write(base, digits, gap)
-      and every nearer in 1 - gap.abs()..gap.abs() { can_write(base, digits, nearer) }
+      and (every nearer in 1 - gap.abs()..gap.abs() { can_write(base, digits, nearer) })
+      and (gap > 0 or can_write(base, digits, -gap))
   } else {
     every number: Whole { can_write(base, digits, number.value) }
   }

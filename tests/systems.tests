@@ -1,4 +1,4 @@
-import bases { System, Unwritable, find_unwritable }
+import bases { BadSystem, System, Unwritable, find_unwritable }
 import big
 import ./model { Sample }
 
@@ -74,4 +74,46 @@ test "a partial system writes what it can, and names what it can't" {
 
   five = System.fibonacci().from_int(5)
   expect five.convert(cantor) fails Unwritable { number: five.to_big() }
+}
+
+test "of two unwritable numbers that are as near, the positive one is reported" {
+  expect System.custom(5, [-1, 0, 1]) fails :cannot_write(2)
+}
+
+test "the largest bases and digits are taken" {
+  sign = each(-1, 1)
+  expect System.partial(sign * 2_147_483_647, [0, 1]) succeeds
+  expect System.balanced(sign * 2_147_483_647) succeeds
+  expect System.partial(3, [0, sign * 1_000_000]) succeeds
+}
+
+test "every set of a few small digits is taken, unless it has a clash or a gap" {
+  base = each(-3, -2, 2, 3)
+  for code in 0..2.pow(7) {
+    digits = List.filled_by(7, i => i - 3).filter(digit => (code >> (digit + 3)) % 2 == 1)
+    has_clash = digits.any(a => digits.any(b => a != b and (a - b) % base == 0))
+    if has_clash {
+      expect System.partial(base, digits) fails :same_remainder(_, _)
+    } else {
+      expect System.partial(base, digits) succeeds
+    }
+
+    if find_unwritable(base, digits) is some(gap) {
+      expect System.custom(base, digits) fails BadSystem.cannot_write(gap)
+    } else if has_clash {
+      expect System.custom(base, digits) fails :same_remainder(_, _)
+    } else {
+      expect System.custom(base, digits) == System.partial(base, digits)
+    }
+  }
+}
+
+test "the order of a set's digits, and any repeats, make no difference" {
+  (one, another) = (System.custom(3, [0, 1, -7]), System.custom(3, [-7, 1, 0, 1]))
+  expect one == another and one.from_int(100) == another.from_int(100)
+}
+
+test "a custom system isn't a built-in one, though their numerals compare" {
+  (custom, built_in) = (System.custom(-2, [0, 1]).from_int(5), System.negative(-2).from_int(5))
+  expect custom.digits == built_in.digits and custom != built_in and custom.compare(built_in) == 0
 }

@@ -29,6 +29,16 @@ proof fn same_remainder(base: Base, number: Int, times: Int) {
   claim (number + base * times).floor_mod(base.abs()) == number.floor_mod(base.abs())
 }
 
+proof fn clashes_share_remainders(base: Base, digits: [Int]) {
+  claim every a in digits {
+    every b in digits {
+      if is_clash(base, a, b) { a.floor_mod(base.abs()) == b.floor_mod(base.abs()) }
+    }
+  } by {
+    same_remainder(base, b, (a - b) / base)
+  }
+}
+
 // A number has just one possible last digit.
 proof fn DigitSet.splits_one_way(self, a: Int, a_rest: Int, b: Int, b_rest: Int) {
   require @has(a), @has(b), a + @base * a_rest == b + @base * b_rest
