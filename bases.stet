@@ -219,18 +219,31 @@ pub fn System.from_big(self, number: big.Integer) -> Numeral fails Unwritable {
 
 // Takes digits that are already standard, apart from any leading zeros.
 pub fn System.from_digits(self, digits: [Int]) -> Numeral fails NotStandard {
+  claim succeeds == @is_standard(trimmed(digits))
   claim if succeeds {
-    result.spells(self, @value(digits)) and result.digits.is_prefix_of(digits)
+    result.spells(self, @value(digits)) and result.digits == trimmed(digits)
   }
 
   var columns = widened(digits)
   drop_leading_zeros(edit columns)
-  if @standard_digits(columns) != columns { fail NotStandard {} }
+  proof trims_to(digits, columns)
+  standard = @standard_digits(columns)
+  proof if @is_standard(columns) and standard is some(found) { @standard_is_unique(found, columns) }
+
+  if standard != columns { fail NotStandard {} }
   Numeral { system: self, digits: digits[..columns.size] }
 }
 
 // Reads a standard spelling, as a Numeral prints it.
 pub fn System.parse(self, text: Str) -> Numeral fails Unreadable | NotStandard {
+  claim if read_digits(text) returns digits {
+    if @is_standard(trimmed(digits)) {
+      succeeds and result.spells(self, @value(digits))
+    } else {
+      fails NotStandard(_)
+    }
+  }
+
   @from_digits(read_digits(text))
 }
 
@@ -498,6 +511,11 @@ pub proof fn System.standard_is_unique(self, a: [Int], b: [Int]) {
   claim a == b
 
   if @kind is :radix(set) { set.standard_is_unique(a, b) } else { @signed_is_unique(a, b) }
+}
+
+// The digits without their leading zeros.
+pub spec fn trimmed(digits: [Int]) -> [Int] {
+  if digits.last() == 0 { trimmed(digits[..digits.size - 1]) } else { digits }
 }
 
 spec fn negated(digits: [Int]) -> [Int] { digits.map(digit => -digit) }

@@ -20,6 +20,13 @@ pub fn tidy_again(numeral: Numeral) -> Numeral {
   again
 }
 
+// from_digits takes the digits of every numeral.
+pub fn from_own_digits(numeral: Numeral) -> Numeral {
+  claim succeeds and result.digits == numeral.digits
+
+  numeral.system.from_digits(numeral.digits)
+}
+
 // Taking away what was added gives the same digits.
 pub fn add_then_sub(a: Numeral, b: Numeral) -> Numeral {
   claim succeeds == a.system.is_writable(a.value() + b.value())

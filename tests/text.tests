@@ -56,3 +56,8 @@ test "a working prints as a table" {
     digit     1   1  0
     """
 }
+
+test "from_digits takes long spellings with leading zeros" (sample: Sample, digits: List<Int>) {
+  numeral = sample.system().tidy(digits).result
+  expect sample.system().from_digits(numeral.digits + [0, 0]) == numeral
+}

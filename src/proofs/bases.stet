@@ -31,3 +31,10 @@ proof fn System.signed_is_unique(self, a: [Int], b: [Int]) {
   @plain_is_greedy(plain_b)
   @places().greedy_is_unique(plain_a, plain_b)
 }
+
+proof fn trims_to(digits: [Int], kept: [Int]) {
+  require is_padded(digits, kept), kept.last() != 0
+  claim trimmed(digits) == kept
+
+  if digits.size > kept.size { trims_to(digits[..digits.size - 1], kept) }
+}
