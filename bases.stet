@@ -14,7 +14,7 @@ import ./src/factorial
 import ./src/fibonacci
 import ./src/gaps
 import ./src/notation
-import ./src/places { Base, Places, Whole }
+import ./src/places { Base, Places, Whole, held }
 import ./src/product
 import ./src/sign { sign_of }
 
@@ -303,7 +303,7 @@ pub fn Numeral.convert(self, system: System) -> Numeral fails Unwritable {
 }
 
 fn Numeral.columns_in(self, places: Places) -> List<i128> {
-  claim places.value(result) == @value()
+  claim places.value(result) == @value(), result == @row_in(places)
 
   if places == @system.places() { widened(@digits) } else { places.spread(@to_big()) }
 }
@@ -342,7 +342,7 @@ Working is Shown {
 pub fn System.tidy(self, digits: [Int]) -> Working fails Unwritable {
   claim succeeds == @is_writable(@value(digits))
   claim if succeeds { result.result.spells(self, @value(digits)) }
-  claim if succeeds { is_padded(result.columns, digits) }
+  claim if succeeds { result.starts_from(digits) }
   claim if fails Unwritable(e) { e.number.value() == @value(digits) }
 
   @work_out(widened(digits))
@@ -351,7 +351,7 @@ pub fn System.tidy(self, digits: [Int]) -> Working fails Unwritable {
 fn System.work_out(self, take columns: List<i128>) -> Working fails Unwritable {
   claim succeeds == @is_writable(@value(old columns))
   claim if succeeds { result.result.spells(self, @value(old columns)) }
-  claim if succeeds { is_padded(result.columns, old columns) }
+  claim if succeeds { result.starts_from(old columns) }
   claim if fails Unwritable(e) { e.number.value() == @value(old columns) }
 
   numeral = @spell(columns)
@@ -365,6 +365,7 @@ fn System.work_out(self, take columns: List<i128>) -> Working fails Unwritable {
 pub fn Numeral.add(self, other: Numeral) -> Working fails Unwritable {
   claim succeeds == @system.is_writable(@value() + other.value())
   claim if succeeds { result.result.spells(@system, @value() + other.value()) }
+  claim if succeeds { result.starts_from(@digit_sums(other, 1)) }
   claim if fails Unwritable(e) { e.number.value() == @value() + other.value() }
 
   @system.work_out(@columns_plus(other, 1))
@@ -373,6 +374,7 @@ pub fn Numeral.add(self, other: Numeral) -> Working fails Unwritable {
 pub fn Numeral.sub(self, other: Numeral) -> Working fails Unwritable {
   claim succeeds == @system.is_writable(@value() - other.value())
   claim if succeeds { result.result.spells(@system, @value() - other.value()) }
+  claim if succeeds { result.starts_from(@digit_sums(other, -1)) }
   claim if fails Unwritable(e) { e.number.value() == @value() - other.value() }
 
   @system.work_out(@columns_plus(other, -1))
@@ -391,6 +393,7 @@ pub fn Numeral.mul(self, other: Numeral) -> Working fails Unwritable {
 pub fn Numeral.neg(self) -> Working fails Unwritable {
   claim succeeds == @system.is_writable(-@value())
   claim if succeeds { result.result.spells(@system, -@value()) }
+  claim if succeeds { result.starts_from(negated(@digits)) }
   claim if fails Unwritable(e) { e.number.value() == -@value() }
 
   @system.work_out(scaled(widened(@digits), -1))
@@ -412,6 +415,7 @@ pub fn Numeral.sign(self) -> Int {
 
 fn Numeral.columns_plus(self, other: Numeral, factor: Int) -> List<i128> {
   claim @system.value(result) == @value() + factor * other.value()
+  claim result == @digit_sums(other, factor)
 
   var columns = widened(@digits)
   add_row(edit columns, other.columns_in(@system.places()), factor)
@@ -503,6 +507,22 @@ pub spec fn Numeral.value(self) -> Int { @system.value(@digits) }
 
 pub spec fn Numeral.spells(self, system: System, number: Int) -> Bool {
   identical(@system, system) and @value() == number
+}
+
+// The digits that this numeral brings to a sum or a product that's worked out in these places.
+spec fn Numeral.row_in(self, places: Places) -> [Int] {
+  if places == @system.places() { @digits } else { places.plain_digits(@value()) }
+}
+
+// Each of this numeral's digits, plus the factor times the other's in that place.
+pub spec fn Numeral.digit_sums(self, other: Numeral, factor: Int) -> [Int] {
+  row = other.row_in(@system.places())
+  range_list(0, max(@digits.size, row.size)).map(i => held(@digits, i) + factor * held(row, i))
+}
+
+// The working has just these columns, and zeros above them as far as its result goes.
+pub spec fn Working.starts_from(self, columns: [Int]) -> Bool {
+  is_padded(@columns, columns) and @columns.size == max(columns.size, @result.digits.size)
 }
 
 // No integer has two standard spellings.

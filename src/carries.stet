@@ -3,28 +3,27 @@
 // Only one list of carries leads from given columns to given digits. So it's read off afterward, in
 // the same way for every system, and the passes that tidy don't have to keep it.
 
-import ./places { Places }
+import ./places { Places, held }
 
 // Each digit is its column, plus the carry into its place, less what it paid for those above it.
 // Nothing comes into the lowest place, or leaves the highest.
 pub spec fn explain(places: Places, columns: [Int], carries: [Int], digits: [Int]) -> Bool {
   carries.size == columns.size
     and digits.size <= columns.size
-    and at(carries, 0) == 0
+    and held(carries, 0) == 0
     and every place, column in columns {
-      at(digits, place) == column + carries[place] - paid_by(places, carries, place)
+      held(digits, place) == column + carries[place] - paid_by(places, carries, place)
     }
 }
 
 spec fn paid_by(places: Places, carries: [Int], place: Int) -> Int {
   match places {
-    :powers(base) => base * at(carries, place + 1)
-    :factorials => (place + 2) * at(carries, place + 1)
-    :fibonacci => (if place == 0 { 2 } else { 1 }) * at(carries, place + 1) + at(carries, place + 2)
+    :powers(base) => base * held(carries, place + 1)
+    :factorials => (place + 2) * held(carries, place + 1)
+    :fibonacci =>
+      (if place == 0 { 2 } else { 1 }) * held(carries, place + 1) + held(carries, place + 2)
   }
 }
-
-spec fn at(list: [Int], place: Int) -> Int { list.get(place) else 0 }
 
 // Returns what was carried into each place.
 pub fn between(places: Places, columns: [i128], digits: [Int]) -> List<i128> {
@@ -34,9 +33,9 @@ pub fn between(places: Places, columns: [i128], digits: [Int]) -> List<i128> {
   var carries = List.filled(columns.size, i128(0))
   var into_next: i128 = 0, into_second: i128 = 0
   for place, column in reverse columns {
-    invariant into_next == at(carries, place), into_second == at(carries, place + 1)
+    invariant into_next == held(carries, place), into_second == held(carries, place + 1)
     invariant every done in place..columns.size {
-      at(digits, done) == columns[done] + carries[done] - paid_by(places, carries, done)
+      held(digits, done) == columns[done] + carries[done] - paid_by(places, carries, done)
     }
 
     // What the lower places have lost is what they've paid for.

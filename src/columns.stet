@@ -1,6 +1,6 @@
 // Arithmetic on columns that carries nothing, and is the same for every kind of place.
 
-import ./places { Places }
+import ./places { Places, held }
 
 // Adds the row times the factor, with the row's lowest digit at the given place.
 pub fn add_row(edit columns: List<i128>, row: [i128], factor: i128, from: Size = 0) {
@@ -8,10 +8,19 @@ pub fn add_row(edit columns: List<i128>, row: [i128], factor: i128, from: Size =
     places.value(columns) == places.value(old columns) + factor * places.shifted_value(row, from)
   }
 
+  claim columns.size == max((old columns).size, from + row.size)
+  claim every place, column in columns {
+    column == held(old columns, place) + factor * held(row, place - from)
+  }
+
   columns.grow_to(from + row.size, 0)
   prove every places: Places { places.value(columns) == places.value(old columns) }
 
   for at, digit in row {
+    invariant every place, column in columns {
+      column == held(old columns, place) + factor * held(row[..at], place - from)
+    }
+
     spec before = columns
     columns[from + at] += factor * digit
     prove every places: Places {

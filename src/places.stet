@@ -14,7 +14,7 @@ pub type Places = powers(Base) | factorials | fibonacci
 // The places are worth 1, b, b², … or 1, 2, 6, 24, … or 1, 2, 3, 5, 8, … The Fibonacci rule also
 // reaches down to place -1, which is worth 1.
 pub spec fn Places.weight(self, place: Int) -> Int {
-  claim result != 0
+  claim result != 0, result.abs() > place
   claim if self is not :powers(_) { result >= 1 }
 
   if place <= 0 { return 1 }
@@ -38,6 +38,26 @@ pub spec fn Places.shifted_value(self, digits: [Int], from: Int) -> Int {
 
   top = digits.last() else return 0
   @shifted_value(digits[..digits.size - 1], from) + top * @weight(from + digits.size - 1)
+}
+
+// What a list has in a place, which is 0 outside it.
+pub spec fn held(list: [Int], place: Int) -> Int { list.get(place) else 0 }
+
+// What each place gets if, from the top down, it takes as much of the number as fits.
+pub spec fn Places.plain_digits(self, number: Int) -> [Int] {
+  @shared_out(number, @first_above(number, 0))
+}
+
+spec fn Places.shared_out(self, number: Int, size: Int) -> [Int] {
+  if size <= 0 { return [] }
+  @shared_out(number % @weight(size - 1), size - 1) + [number / @weight(size - 1)]
+}
+
+// The first place, from this one up, that's too large for the number.
+spec fn Places.first_above(self, number: Int, from: Int) -> Int {
+  decreases number.abs() - from
+
+  if @weight(from).abs() > number.abs() { from } else { @first_above(number, from + 1) }
 }
 
 // An integer and a list with no limit on their size, for claims about all of them.
@@ -92,17 +112,27 @@ fn evaluate_fibonacci(columns: [i128]) -> big.Integer {
 
 // Returns small columns that are worth the number. They still need tidying.
 pub fn Places.spread(self, number: big.Integer) -> List<i128> {
-  claim @value(result) == number.value()
+  claim @value(result) == number.value(), result == @plain_digits(number.value())
 
   if self is :fibonacci { return spread_fibonacci(number) }
 
+  spec sign = if number.value() < 0 { -1 } else { 1 }
   var columns = List<i128>(), rest = number
   while not rest.is_zero() {
     invariant @value(columns) + rest.value() * @weight(columns.size) == number.value()
+    invariant @is_plain(columns, sign), sign * rest.value() * @weight(columns.size) >= 0
+    invariant rest.value() != 0 or columns.last() != 0
     decreases rest.value().abs()
 
     radix = big.Integer.from_int(@radix(columns.size))
     division = rest.div_rem_truncated(radix) else panic("a radix is never 0")
+    proof @stays_plain(
+      columns,
+      sign,
+      rest.value(),
+      division.quotient.value(),
+      division.remainder.value(),
+    )
     columns.push(division.remainder.to_i128() else panic("a remainder is less than its radix"))
     proof quotient_shrinks(
       rest.value(),
@@ -113,14 +143,15 @@ pub fn Places.spread(self, number: big.Integer) -> List<i128> {
     rest = division.quotient
   }
 
+  proof @plain_is_unique(columns, sign)
   columns
 }
 
 // Climbs to a place that's worth more than the number, and takes each that fits on the way down.
 fn spread_fibonacci(number: big.Integer) -> List<i128> {
-  claim Places.fibonacci.value(result) == number.value()
-
   spec places = Places.fibonacci
+  claim places.value(result) == number.value(), result == places.plain_digits(number.value())
+
   sign = if number.negative { -1 } else { 1 }
   var rest = number.abs(), columns = List<i128>()
   var weight = big.Integer.from_int(1), below = big.Integer.from_int(1)
@@ -128,6 +159,8 @@ fn spread_fibonacci(number: big.Integer) -> List<i128> {
     invariant weight.value() == places.weight(columns.size)
     invariant below.value() == places.weight(columns.size - 1)
     invariant places.value(columns) == 0, every column in columns { column == 0 }
+    invariant places.first_above(number.value(), columns.size)
+      == places.first_above(number.value(), 0)
     decreases rest.value() + 1 - weight.value()
 
     (weight, below) = (weight.add(below), weight)
@@ -138,8 +171,11 @@ fn spread_fibonacci(number: big.Integer) -> List<i128> {
     invariant weight.value() == places.weight(place), below.value() == places.weight(place - 1)
     invariant 0 <= rest.value() < weight.value()
     invariant places.value(columns) + sign * rest.value() == number.value()
+    invariant places.shared_out(sign * rest.value(), place) + columns[place..]
+      == places.plain_digits(number.value())
 
     proof places.change_digit(columns, place, sign)
+    proof fits_once(rest.value(), sign, places.weight(place))
     (weight, below) = (below, weight.sub(below))
     if weight.compare(rest) <= 0 {
       rest = rest.sub(weight)

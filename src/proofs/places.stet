@@ -79,8 +79,8 @@ proof fn Places.greedy_digits_match(self, a: [Int], b: [Int]) {
 }
 
 proof fn Places.weight_grows(self, low: Int, high: Int) {
-  require self is not :powers(_), 0 <= low <= high
-  claim @weight(low) <= @weight(high)
+  require 0 <= low <= high
+  claim @weight(low).abs() <= @weight(high).abs()
 
   if low < high { @weight_grows(low, high - 1) }
 }
@@ -116,4 +116,73 @@ proof fn quotient_shrinks(number: Int, radix: Int, quotient: Int, remainder: Int
   require number != 0, radix.abs() >= 2, quotient * radix + remainder == number
   require remainder.abs() < radix.abs(), remainder * number >= 0
   claim quotient.abs() < number.abs()
+}
+
+// As is_greedy, for a number of either sign and places of either sign.
+pub spec fn Places.is_plain(self, digits: [Int], sign: Int) -> Bool {
+  (sign == 1 or sign == -1) and every size in 0..digits.size + 1 {
+    0 <= sign * @value(digits[..size]) < @weight(size).abs()
+  }
+}
+
+proof fn divides_exactly(number: Int, sign: Int, weight: Int, quotient: Int, remainder: Int) {
+  require sign == 1 or sign == -1, number == remainder + quotient * weight
+  require 0 <= sign * remainder < weight.abs(), sign * number >= 0
+  claim number / weight == quotient, number % weight == remainder
+  claim quotient == 0 or number.abs() >= weight.abs()
+}
+
+proof fn fits_once(rest: Int, sign: Int, weight: Int) {
+  require sign == 1 or sign == -1, 0 <= rest < 2 * weight
+  claim (sign * rest) / weight == if rest >= weight { sign } else { 0 }
+  claim (sign * rest) % weight == sign * if rest >= weight { rest - weight } else { rest }
+}
+
+proof fn Places.stays_plain(self, digits: [Int], sign: Int, rest: Int, quotient: Int, digit: Int) {
+  spec radix = if self is :powers(base) { base } else { digits.size + 2 }
+
+  require self is not :fibonacci, @is_plain(digits, sign), sign * rest * @weight(digits.size) >= 0
+  require quotient * radix + digit == rest, digit.abs() < radix.abs(), digit * rest >= 0, rest != 0
+
+  claim @is_plain(digits + [digit], sign), sign * quotient * @weight(digits.size + 1) >= 0
+
+  weight = @weight(digits.size)
+  prove @weight(digits.size + 1) == radix * weight
+  prove quotient * radix * rest >= 0
+  prove sign * digit * weight >= 0
+  prove sign * digit * weight + weight.abs() <= (radix * weight).abs()
+}
+
+proof fn Places.shares_out(self, digits: [Int], sign: Int) {
+  require @is_plain(digits, sign)
+  claim @shared_out(@value(digits), digits.size) == digits
+
+  top = digits.last() else return
+  lower = digits[..digits.size - 1]
+  divides_exactly(@value(digits), sign, @weight(lower.size), top, @value(lower))
+  @shares_out(lower, sign)
+}
+
+proof fn Places.finds_first_above(self, number: Int, from: Int, size: Int) {
+  require 0 <= from <= size, number.abs() < @weight(size).abs()
+  require size == 0 or @weight(size - 1).abs() <= number.abs()
+  claim @first_above(number, from) == size
+  decreases size - from
+
+  if from == size { return }
+  @weight_grows(from, size - 1)
+  @finds_first_above(number, from + 1, size)
+}
+
+pub proof fn Places.plain_is_unique(self, digits: [Int], sign: Int) {
+  require @is_plain(digits, sign), digits.last() != 0
+  claim digits == @plain_digits(@value(digits))
+
+  if digits.last() is some(top) {
+    lower = digits[..digits.size - 1]
+    divides_exactly(@value(digits), sign, @weight(lower.size), top, @value(lower))
+  }
+
+  @shares_out(digits, sign)
+  @finds_first_above(@value(digits), 0, digits.size)
 }
