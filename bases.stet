@@ -384,6 +384,7 @@ pub fn Numeral.sub(self, other: Numeral) -> Working fails Unwritable {
 pub fn Numeral.mul(self, other: Numeral) -> Working fails Unwritable {
   claim succeeds == @system.is_writable(@value() * other.value())
   claim if succeeds { result.result.spells(@system, @value() * other.value()) }
+  claim if succeeds { @multiplies_out(other, result.columns) }
   claim if fails Unwritable(e) { e.number.value() == @value() * other.value() }
 
   places = @system.places()
@@ -518,6 +519,11 @@ spec fn Numeral.row_in(self, places: Places) -> [Int] {
 pub spec fn Numeral.digit_sums(self, other: Numeral, factor: Int) -> [Int] {
   row = other.row_in(@system.places())
   range_list(0, max(@digits.size, row.size)).map(i => held(@digits, i) + factor * held(row, i))
+}
+
+// Each column adds up what the rows of the long multiplication have in that place.
+pub spec fn Numeral.multiplies_out(self, other: Numeral, columns: [Int]) -> Bool {
+  product.is_long_product(@system.places(), columns, @digits, other.row_in(@system.places()))
 }
 
 // The working has just these columns, and zeros above them as far as its result goes.

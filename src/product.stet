@@ -2,13 +2,60 @@
 
 import ./columns { add_row, scaled }
 import ./factorial
-import ./places { Base, Places }
+import ./places { Base, Places, Whole, held }
 import ./sign { sign_of }
 
 part proofs/product
 
+// Each column adds up what the rows have in that place, with nothing carried.
+pub spec fn is_long_product(places: Places, columns: [Int], left: [Int], right: [Int]) -> Bool {
+  every place: Size {
+    held(columns, place) == column_sum(places, left, right, place)
+  }
+}
+
+// Each digit on the right multiplies a row of its own.
+spec fn column_sum(places: Places, left: [Int], right: [Int], place: Int) -> Int {
+  top = right.last() else return 0
+  column_sum(places, left, right[..right.size - 1], place)
+    + top * row_digit(places, left, right.size - 1, place)
+}
+
+// A digit of the row that's worth the left number times the place `times`.
+spec fn row_digit(places: Places, left: [Int], times: Int, place: Int) -> Int {
+  number = places.value(left)
+  match places {
+    :powers(_) => held(left, place - times)
+    :factorials =>
+      number.sign() * held(places.plain_digits(number.abs() * places.weight(times)), place)
+    :fibonacci => fibonacci_row_digit(left, times, place)
+  }
+}
+
+// The row is shifted, and the rest is the lowered row times the place two below.
+spec fn fibonacci_row_digit(row: [Int], times: Int, place: Int) -> Int {
+  decreases times
+
+  if times <= 0 { return held(row, place) }
+  held(row, place - times) + fibonacci_row_digit(two_places_down(row), times - 2, place)
+}
+
+spec fn two_places_down(row: [Int]) -> [Int] {
+  claim every place: Whole {
+    held(result, place.value)
+      == if place.value < 0 {
+        0
+      } else {
+        held(row, place.value + 2) + if place.value == 0 { held(row, 1) } else { 0 }
+      }
+  }
+
+  if row.size < 2 { [] } else { [row[1] + held(row, 2)] + row[min(3, row.size)..] }
+}
+
 pub fn columns(places: Places, left: [i128], right: [i128]) -> List<i128> {
   claim places.value(result) == places.value(left) * places.value(right)
+  claim is_long_product(places, result, left, right)
 
   match places {
     :powers(_) => power_columns(left, right)
@@ -20,11 +67,13 @@ pub fn columns(places: Places, left: [i128], right: [i128]) -> List<i128> {
 // A number times a place's worth is that number shifted.
 fn power_columns(left: [i128], right: [i128]) -> List<i128> {
   claim every base: Base { is_product(:powers(base), result, left, right) }
+  claim every base: Base { is_long_product(:powers(base), result, left, right) }
 
   var total = List<i128>()
   for place, digit in right {
     // The rows so far make the product with the digits so far.
     invariant every base: Base { is_product(:powers(base), total, left, right[..place]) }
+    invariant every base: Base { is_long_product(:powers(base), total, left, right[..place]) }
 
     proof shifts_multiply(left, place)
     if digit != 0 { add_row(edit total, left, digit, place) }
@@ -37,15 +86,21 @@ fn power_columns(left: [i128], right: [i128]) -> List<i128> {
 // before, by multiplying it by the radix and tidying it.
 fn factorial_columns(left: [i128], right: [i128]) -> List<i128> {
   spec places = Places.factorials
-  claim is_product(places, result, left, right)
+  claim is_product(places, result, left, right), is_long_product(places, result, left, right)
 
   sign = sign_of(:factorials, left)
   var total = List<i128>(), row = scaled(left, sign)
   for place, digit in right {
     invariant is_product(places, total, left, right[..place])
+    invariant is_long_product(places, total, left, right[..place])
     invariant places.value(row) == places.value(left).abs() * places.weight(place - 1)
 
-    if place > 0 { row = factorial.tidy(scaled(row, place + 1)) }
+    row = factorial.tidy(scaled(row, place + 1))
+    proof factorial.standard_is_greedy(row)
+    proof places.plain_is_unique(row, 1)
+
+    // This step only makes the proof quicker.
+    prove sign * places.value(row) == places.value(left) * places.weight(place)
     add_row(edit total, row, sign * digit)
   }
 
@@ -57,8 +112,9 @@ fn factorial_columns(left: [i128], right: [i128]) -> List<i128> {
 // lowered row joins the one for that place.
 fn fibonacci_columns(left: [i128], right: [i128]) -> List<i128> {
   spec places = Places.fibonacci
-  claim is_product(places, result, left, right)
+  claim is_product(places, result, left, right), is_long_product(places, result, left, right)
 
+  proof empty_rows_add_nothing(right.size)
   var total = List<i128>(), row = List<i128>(), next_row = List<i128>()
   for place, digit in reverse right {
     invariant place > 0 or next_row.is_empty()
@@ -67,7 +123,22 @@ fn fibonacci_columns(left: [i128], right: [i128]) -> List<i128> {
         + places.value(next_row) * places.weight(place - 2)
       == places.value(left) * (places.value(right) - places.value(right[..place]))
 
+    invariant every at: Size {
+      held(total, at)
+          + fibonacci_row_digit(row, place - 1, at)
+          + fibonacci_row_digit(next_row, place - 2, at)
+        == column_sum(places, left, right, at) - column_sum(places, left, right[..place], at)
+    }
+
+    spec earlier = row
     if digit != 0 { add_row(edit row, left, digit) }
+    prove every at: Size {
+      fibonacci_row_digit(row, place, at)
+        == fibonacci_row_digit(earlier, place, at) + digit * fibonacci_row_digit(left, place, at)
+    } by {
+      rows_add_up(row, earlier, digit, left, place, at)
+    }
+
     add_row(edit total, row, 1, place)
     proof row_times_place(row, place)
 
@@ -82,7 +153,7 @@ fn fibonacci_columns(left: [i128], right: [i128]) -> List<i128> {
 
 // Moves each Fibonacci digit two places down, where place -1 is worth 1 and place -2 is worth 0.
 fn lowered(row: [i128]) -> List<i128> {
-  claim Places.fibonacci.value(result) == lowered_value(row)
+  claim Places.fibonacci.value(result) == lowered_value(row), result == two_places_down(row)
 
   proof lowering(row)
   if row.size < 2 { return [] }

@@ -53,3 +53,32 @@ proof fn lowering(row: [Int]) {
 
   if row.size > 0 { lowering(row[..row.size - 1]) }
 }
+
+proof fn rows_add_up(sum: [Int], a: [Int], factor: Int, b: [Int], times: Int, place: Int) {
+  require every at: Whole {
+    held(sum, at.value) == held(a, at.value) + factor * held(b, at.value)
+  }
+
+  claim fibonacci_row_digit(sum, times, place)
+    == fibonacci_row_digit(a, times, place) + factor * fibonacci_row_digit(b, times, place)
+  decreases times
+
+  if times <= 0 { return }
+  rows_add_up(
+    two_places_down(sum),
+    two_places_down(a),
+    factor,
+    two_places_down(b),
+    times - 2,
+    place,
+  )
+}
+
+proof fn empty_rows_add_nothing(size: Int) {
+  claim every at: Size {
+    fibonacci_row_digit([], size - 1, at) == 0 and fibonacci_row_digit([], size - 2, at) == 0
+  } by {
+    rows_add_up([], [], 1, [], size - 1, at)
+    rows_add_up([], [], 1, [], size - 2, at)
+  }
+}
