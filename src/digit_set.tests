@@ -41,3 +41,10 @@ test "a negative base tidies any columns" (base: Base, raw: List<Int>) {
   expect places.evaluate(digits) == places.evaluate(columns)
   expect digits.all(digit => 0 <= digit < base.abs()) and digits.last() != 0
 }
+
+test "very full columns are carried in the largest base" {
+  base: Base = -i32.max_value()
+  columns = List.filled(3, each(-1, 1) * (i128(1) << 120))
+  digits = DigitSet.run(base, 0).tidy(columns) else panic("it writes every integer")
+  expect Places.powers(base).evaluate(digits) == Places.powers(base).evaluate(columns)
+}

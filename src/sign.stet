@@ -14,7 +14,7 @@ pub fn sign_of(places: Places, columns: [i128]) -> Int {
   if places is :fibonacci { return fibonacci_sign(columns, 0, 0, bound) }
 
   top = fold_top(places, columns, bound)
-  proof places.below_next_place(columns[..top.place], bound)
+  proof places.top_outweighs(columns[..top.place], top.amount, bound)
   proof places.weight_sign(top.place)
   is_negative_place = places is :powers(base) and base < 0 and top.place % 2 == 1
   Int(top.amount.sign()) * if is_negative_place { -1 } else { 1 }
@@ -23,21 +23,27 @@ pub fn sign_of(places: Places, columns: [i128]) -> Int {
 // What all the columns from some place upward are worth, in units of that place.
 pub data Top { place: Size, amount: i128 }
 
-// Merges columns from the top down, until they come to more than the bound or none is left.
+// Merges columns from the top down, until none is left or they're worth more than twice the bound
+// in the place below.
 pub fn fold_top(places: Places, columns: [i128], bound: i128) -> Top {
-  require places is not :fibonacci
-  claim result.place <= columns.size, result.place == 0 or result.amount.abs() > bound
+  require places is not :fibonacci, 0 <= bound <= 1 << 125
+  claim result.place <= columns.size
+  claim result.place == 0
+    or not -2 * bound <= result.amount * places.radix(result.place - 1) <= 2 * bound
   claim places.value(columns)
     == places.value(columns[..result.place]) + result.amount * places.weight(result.place)
 
   var place = columns.size, amount: i128 = 0
-  while place > 0 and amount.abs() <= bound {
+  while place > 0 {
     // The amount stands for all the columns that have been merged.
     invariant places.value(columns)
       == places.value(columns[..place]) + amount * places.weight(place)
 
+    // An amount that overflows here is far more than twice the bound.
+    lowered = amount.checked_mul(places.radix(place - 1)) else break
+    if not -2 * bound <= lowered <= 2 * bound { break }
     place -= 1
-    amount = amount * places.radix(place) + columns[place]
+    amount = lowered + columns[place]
   }
 
   Top { place, amount }

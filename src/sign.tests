@@ -19,3 +19,10 @@ test "the sign is found when nearly everything cancels" (digits: List<i8>) {
   add_row(edit columns, places.spread(places.evaluate(columns).sub_int(nudge)), -1)
   expect sign_of(places, columns) == nudge
 }
+
+// A product of two numbers with 2^38 digits can have columns as full as these.
+test "the sign of very full columns is found in the largest base" {
+  full = i128(1) << 100
+  expect sign_of(:powers(i32.max_value()), [-full, -full, full]) == 1
+  expect sign_of(:powers(-i32.max_value()), [full, full]) == -1
+}

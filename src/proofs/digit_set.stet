@@ -106,12 +106,12 @@ proof fn DigitSet.leads_to_standard(self, start: Int, digits: [Int]) {
 }
 
 proof fn DigitSet.top_outweighs(self, columns: [Int], bound: Int) {
-  require columns.size > 0, columns[columns.size - 1].abs() > bound
+  require columns.size > 1, (columns[columns.size - 1] * @base).abs() > 2 * bound
   require every i in 0..columns.size - 1 { -bound <= columns[i] <= bound }
   claim @value(columns).abs() > bound
 
   lowest_digit(@base, columns)
-  if columns.size > 1 { @top_outweighs(columns[1..], bound) }
+  if columns.size > 2 { @top_outweighs(columns[1..], bound) }
 }
 
 // Any spelling of a carry in a circle would have a shorter spelling of the next one inside it.

@@ -45,6 +45,23 @@ pub proof fn Places.below_next_place(self, columns: [Int], bound: Int) {
   prove (top * @weight(place)).abs() <= bound * @weight(place).abs()
 }
 
+// An amount that's worth more than twice the bound in the columns' top place outweighs them all.
+pub proof fn Places.top_outweighs(self, columns: [Int], amount: Int, bound: Int) {
+  spec place = columns.size - 1
+  spec radix = if self is :powers(base) { base } else { place + 2 }
+
+  require self is not :fibonacci, bound >= 0, every column in columns { -bound <= column <= bound }
+
+  claim if place >= 0 and (amount * radix).abs() > 2 * bound {
+    @value(columns).abs() < (amount * @weight(columns.size)).abs()
+  }
+
+  top = columns.last() else return
+  @below_next_place(columns[..place], bound)
+  prove (top * @weight(place)).abs() <= bound * @weight(place).abs()
+  prove (amount * @weight(columns.size)).abs() == (amount * radix).abs() * @weight(place).abs()
+}
+
 pub proof fn below_second_place(columns: [Int], bound: Int) {
   require bound >= 0, every column in columns { -bound <= column <= bound }
   claim Places.fibonacci.value(columns).abs()
