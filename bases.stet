@@ -521,9 +521,14 @@ pub spec fn Numeral.digit_sums(self, other: Numeral, factor: Int) -> [Int] {
   range_list(0, max(@digits.size, row.size)).map(i => held(@digits, i) + factor * held(row, i))
 }
 
-// Each column adds up what the rows of the long multiplication have in that place.
+// Each column adds up what the rows of the long multiplication have in that place. That leaves out
+// a factorial product with billions of rows, whose columns are tidied along the way so that they
+// fit.
 pub spec fn Numeral.multiplies_out(self, other: Numeral, columns: [Int]) -> Bool {
-  product.is_long_product(@system.places(), columns, @digits, other.row_in(@system.places()))
+  places = @system.places()
+  row = other.row_in(places)
+  (places is :factorials and row.size > 1 << 32)
+    or product.is_long_product(places, columns, @digits, row)
 }
 
 // The working has just these columns, and zeros above them as far as its result goes.

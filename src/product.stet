@@ -7,6 +7,10 @@ import ./sign { sign_of }
 
 part proofs/product
 
+// Factorial digits grow with their place, so the sum of more rows than this might not fit in a
+// column. After so many, the sum is tidied before each row is added.
+pub const max_untidy_rows = 1 << 32
+
 // Each column adds up what the rows have in that place, with nothing carried.
 pub spec fn is_long_product(places: Places, columns: [Int], left: [Int], right: [Int]) -> Bool {
   every place: Size {
@@ -55,11 +59,13 @@ spec fn two_places_down(row: [Int]) -> [Int] {
 
 pub fn columns(places: Places, left: [i128], right: [i128]) -> List<i128> {
   claim places.value(result) == places.value(left) * places.value(right)
-  claim is_long_product(places, result, left, right)
+  claim if places is not :factorials or right.size <= max_untidy_rows {
+    is_long_product(places, result, left, right)
+  }
 
   match places {
     :powers(_) => power_columns(left, right)
-    :factorials => factorial_columns(left, right)
+    :factorials => factorial_columns(left, right, max_untidy_rows)
     :fibonacci => fibonacci_columns(left, right)
   }
 }
@@ -84,17 +90,19 @@ fn power_columns(left: [i128], right: [i128]) -> List<i128> {
 
 // Shifting multiplies each factorial place by a different amount. So each row is made from the one
 // before, by multiplying it by the radix and tidying it.
-fn factorial_columns(left: [i128], right: [i128]) -> List<i128> {
+fn factorial_columns(left: [i128], right: [i128], untidy_rows: Size) -> List<i128> {
   spec places = Places.factorials
-  claim is_product(places, result, left, right), is_long_product(places, result, left, right)
+  claim is_product(places, result, left, right)
+  claim if right.size <= untidy_rows { is_long_product(places, result, left, right) }
 
   sign = sign_of(:factorials, left)
   var total = List<i128>(), row = scaled(left, sign)
   for place, digit in right {
     invariant is_product(places, total, left, right[..place])
-    invariant is_long_product(places, total, left, right[..place])
+    invariant if place <= untidy_rows { is_long_product(places, total, left, right[..place]) }
     invariant places.value(row) == places.value(left).abs() * places.weight(place - 1)
 
+    if place >= untidy_rows { total = tidied(total) }
     row = factorial.tidy(scaled(row, place + 1))
     proof factorial.standard_is_greedy(row)
     proof places.plain_is_unique(row, 1)
@@ -105,6 +113,13 @@ fn factorial_columns(left: [i128], right: [i128]) -> List<i128> {
   }
 
   total
+}
+
+fn tidied(total: [i128]) -> List<i128> {
+  claim Places.factorials.value(result) == Places.factorials.value(total)
+
+  sign = sign_of(:factorials, total)
+  scaled(factorial.tidy(scaled(total, sign)), sign)
 }
 
 // If w(i) is the worth of place i, then w(i) × w(j) = w(i + j) + w(i - 2) × w(j - 2). So a row

@@ -11,3 +11,16 @@ test "the columns are worth the product" (places: Places, a: List<i32>, b: List<
   product = places.evaluate(left).mul(places.evaluate(right))
   expect places.evaluate(columns(places, left, right)) == product
 }
+
+test "a factorial product's sum is tidied once it has too many rows" {
+  // The rows are 321, 2 × 1320 and 3 × 10300, and the first two come to 2961, which tidies to 4301.
+  expect factorial_columns([1, 2, 3], [1, 2, 3], 3) == [1, 6, 18, 2, 3]
+  expect factorial_columns([1, 2, 3], [1, 2, 3], 2) == [1, 0, 12, 4, 3]
+}
+
+test "that keeps its value" (a: List<i32>, b: List<i32>) {
+  places = Places.factorials
+  (left, right) = (a.map(digit => i128(digit)), b.map(digit => i128(digit)))
+  product = places.evaluate(left).mul(places.evaluate(right))
+  expect places.evaluate(factorial_columns(left, right, each(0, 1, 3))) == product
+}
