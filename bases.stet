@@ -14,7 +14,7 @@ import ./src/factorial
 import ./src/fibonacci
 import ./src/gaps
 import ./src/notation
-import ./src/places { Base, Places, Whole, held }
+import ./src/places { Base, Places, Whole, held, is_within, max_column }
 import ./src/product
 import ./src/sign { sign_of }
 
@@ -181,6 +181,7 @@ fn System.places(self) -> Places {
 
 // Returns the standard digits of what the columns are worth, or none if there aren't any.
 fn System.standard_digits(self, columns: [i128]) -> List<i128>? {
+  proved require is_within(columns, max_column)
   claim (result is not none) == @is_writable(@value(columns))
   claim if result is some(digits) { @value(digits) == @value(columns) and @is_standard(digits) }
 
@@ -193,6 +194,7 @@ fn System.standard_digits(self, columns: [i128]) -> List<i128>? {
 }
 
 fn System.spell(self, columns: [i128]) -> Numeral fails Unwritable {
+  proved require is_within(columns, max_column)
   claim succeeds == @is_writable(@value(columns))
   claim if succeeds { result.spells(self, @value(columns)) }
   claim if fails Unwritable(e) { e.number.value() == @value(columns) }
@@ -260,7 +262,7 @@ pub fn System.can_write(self, number: big.Integer) -> Bool {
 // An integer in its standard spelling, which for zero has no digits. Two numerals are == if they
 // have the same system and the same value.
 pub type Numeral { pub readonly system: System, pub readonly digits: List<Int> }
-  claim @system.is_standard(@digits)
+  claim @system.is_standard(@digits), @system.places().is_small(@digits)
 
 Numeral is Equal
 
@@ -303,7 +305,7 @@ pub fn Numeral.convert(self, system: System) -> Numeral fails Unwritable {
 }
 
 fn Numeral.columns_in(self, places: Places) -> List<i128> {
-  claim places.value(result) == @value(), result == @row_in(places)
+  claim places.value(result) == @value(), result == @row_in(places), places.is_small(result)
 
   if places == @system.places() { widened(@digits) } else { places.spread(@to_big()) }
 }
@@ -349,6 +351,7 @@ pub fn System.tidy(self, digits: [Int]) -> Working fails Unwritable {
 }
 
 fn System.work_out(self, take columns: List<i128>) -> Working fails Unwritable {
+  proved require is_within(columns, max_column)
   claim succeeds == @is_writable(@value(old columns))
   claim if succeeds { result.result.spells(self, @value(old columns)) }
   claim if succeeds { result.starts_from(old columns) }
@@ -415,8 +418,9 @@ pub fn Numeral.sign(self) -> Int {
 }
 
 fn Numeral.columns_plus(self, other: Numeral, factor: Int) -> List<i128> {
+  proved require factor == 1 or factor == -1
   claim @system.value(result) == @value() + factor * other.value()
-  claim result == @digit_sums(other, factor)
+  claim result == @digit_sums(other, factor), is_within(result, max_column)
 
   var columns = widened(@digits)
   add_row(edit columns, other.columns_in(@system.places()), factor)

@@ -3,7 +3,7 @@
 // Only one list of carries leads from given columns to given digits. So it's read off afterward, in
 // the same way for every system, and the passes that tidy don't have to keep it.
 
-import ./places { Places, held }
+import ./places { Places, held, is_within, max_column }
 
 // Each digit is its column, plus the carry into its place, less what it paid for those above it.
 // Nothing comes into the lowest place, or leaves the highest.
@@ -28,6 +28,7 @@ spec fn paid_by(places: Places, carries: [Int], place: Int) -> Int {
 // Returns what was carried into each place.
 pub fn between(places: Places, columns: [i128], digits: [Int]) -> List<i128> {
   proved require digits.size <= columns.size, places.value(digits) == places.value(columns)
+  proved require is_within(columns, max_column)
   claim explain(places, columns, result, digits)
 
   var carries = List.filled(columns.size, i128(0))

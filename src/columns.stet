@@ -1,9 +1,11 @@
 // Arithmetic on columns that carries nothing, and is the same for every kind of place.
 
-import ./places { Places, held }
+import ./places { Places, held, is_within, max_column }
 
 // Adds the row times the factor, with the row's lowest digit at the given place.
 pub fn add_row(edit columns: List<i128>, row: [i128], factor: i128, from: Size = 0) {
+  proved require is_within(columns, max_column)
+  proved require every digit in row { -max_column <= factor * digit <= max_column }
   claim every places: Places {
     places.value(columns) == places.value(old columns) + factor * places.shifted_value(row, from)
   }
@@ -32,6 +34,7 @@ pub fn add_row(edit columns: List<i128>, row: [i128], factor: i128, from: Size =
 }
 
 pub fn scaled(columns: [i128], factor: i128) -> List<i128> {
+  proved require every column in columns { -max_column <= factor * column <= max_column }
   claim result.size == columns.size, every i, column in columns { result[i] == factor * column }
   claim every places: Places { places.value(result) == factor * places.value(columns) } by {
     places.scale(columns, result, factor)
@@ -50,7 +53,8 @@ pub fn drop_leading_zeros(edit columns: List<i128>) {
 
 // How far from zero the fullest column is.
 pub fn largest(columns: [i128]) -> i128 {
-  claim result >= 0, every column in columns { -result <= column <= result }
+  proved require is_within(columns, max_column)
+  claim 0 <= result <= max_column, every column in columns { -result <= column <= result }
 
   var most: i128 = 0
   for column in columns { most = max(most, column.abs()) }

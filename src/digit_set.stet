@@ -2,14 +2,14 @@
 // one digit that it can keep.
 
 import ./columns { largest }
-import ./places { Base, Places, Spelling, Whole, lowest_digit }
+import ./places { Base, Places, Spelling, Whole, is_within, lowest_digit, max_column }
 import ./sign { fold_top }
 
 part proofs/digit_set
 
 // No digit is further from zero than the reach.
 pub type DigitSet { pub readonly base: Base, reach: Int, digits: Digits }
-  claim @reach >= 0
+  claim 0 <= @reach <= 1 << 31
   claim match @digits {
     :run(lowest) => -@base.abs() < lowest <= 0 and @reach == @base.abs()
     :listed(by_remainder) => every remainder, digit in by_remainder {
@@ -132,6 +132,7 @@ fn DigitSet.split(self, total: i128) -> Split? {
 
 // Returns the standard digits, or none if the set can't write what the columns are worth.
 pub fn DigitSet.tidy(self, columns: [i128]) -> List<i128>? {
+  proved require is_within(columns, max_column)
   claim if result is some(digits) { @value(digits) == @value(columns) and @is_standard(digits) }
   claim (result is not none) == @can_write(@value(columns))
 

@@ -1,7 +1,7 @@
 // Carrying in factorial places, where place 0 holds up to 1, place 1 up to 2, and so on.
 
 import ./columns { drop_leading_zeros }
-import ./places { Places }
+import ./places { Places, is_within, max_column }
 
 pub spec fn is_standard(digits: [Int]) -> Bool {
   digits.last() != 0 and every place, digit in digits { 0 <= digit <= place + 1 }
@@ -10,7 +10,7 @@ pub spec fn is_standard(digits: [Int]) -> Bool {
 // Returns the standard digits of columns that are worth 0 or more.
 pub fn tidy(columns: [i128]) -> List<i128> {
   spec places = Places.factorials
-  proved require places.value(columns) >= 0
+  proved require places.value(columns) >= 0, is_within(columns, max_column)
   claim places.value(result) == places.value(columns), is_standard(result)
 
   var digits = List<i128>(), carry: i128 = 0

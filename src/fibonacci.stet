@@ -5,7 +5,9 @@
 // top, which leaves a 1 wherever what remains can pay for it, and trades the rest downward.
 
 import ./columns { drop_leading_zeros, largest }
-import ./places { Places, below_second_place, window_moves_down, with_window }
+import ./places {
+  Places, below_second_place, is_within, max_column, window_moves_down, with_window,
+}
 import ./sign { fibonacci_sign }
 
 pub spec fn is_standard(digits: [Int]) -> Bool { digits.last() != 0 and has_lone_ones(digits) }
@@ -18,7 +20,7 @@ pub spec fn has_lone_ones(digits: [Int]) -> Bool {
 // Returns the standard digits of columns that are worth 0 or more.
 pub fn tidy(columns: [i128]) -> List<i128> {
   spec places = Places.fibonacci
-  proved require places.value(columns) >= 0
+  proved require places.value(columns) >= 0, is_within(columns, max_column)
   claim places.value(result) == places.value(columns), is_standard(result)
 
   bound = largest(columns)

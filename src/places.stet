@@ -43,6 +43,22 @@ pub spec fn Places.shifted_value(self, digits: [Int], from: Int) -> Int {
 // What a list has in a place, which is 0 outside it.
 pub spec fn held(list: [Int], place: Int) -> Int { list.get(place) else 0 }
 
+// No column is ever further from zero than this, which leaves room in an i128 to carry it.
+pub const max_column: i128 = 1 << 120
+
+pub spec fn is_within(columns: [Int], bound: Int) -> Bool {
+  every column in columns { -bound <= column <= bound }
+}
+
+// No digit is further from zero than a standard one in its place could be.
+pub spec fn Places.is_small(self, digits: [Int]) -> Bool {
+  match self {
+    :powers(_) => is_within(digits, 1 << 31)
+    :factorials => every place, digit in digits { -(place + 1) <= digit <= place + 1 }
+    :fibonacci => is_within(digits, 1)
+  }
+}
+
 // What each place gets if, from the top down, it takes as much of the number as fits.
 pub spec fn Places.plain_digits(self, number: Int) -> [Int] {
   @shared_out(number, @first_above(number, 0))
@@ -112,7 +128,7 @@ fn evaluate_fibonacci(columns: [i128]) -> big.Integer {
 
 // Returns small columns that are worth the number. They still need tidying.
 pub fn Places.spread(self, number: big.Integer) -> List<i128> {
-  claim @value(result) == number.value(), result == @plain_digits(number.value())
+  claim @value(result) == number.value(), result == @plain_digits(number.value()), @is_small(result)
 
   if self is :fibonacci { return spread_fibonacci(number) }
 
@@ -121,7 +137,7 @@ pub fn Places.spread(self, number: big.Integer) -> List<i128> {
   while not rest.is_zero() {
     invariant @value(columns) + rest.value() * @weight(columns.size) == number.value()
     invariant @is_plain(columns, sign), sign * rest.value() * @weight(columns.size) >= 0
-    invariant rest.value() != 0 or columns.last() != 0
+    invariant rest.value() != 0 or columns.last() != 0, @is_small(columns)
     decreases rest.value().abs()
 
     radix = big.Integer.from_int(@radix(columns.size))
@@ -151,6 +167,7 @@ pub fn Places.spread(self, number: big.Integer) -> List<i128> {
 fn spread_fibonacci(number: big.Integer) -> List<i128> {
   spec places = Places.fibonacci
   claim places.value(result) == number.value(), result == places.plain_digits(number.value())
+  claim is_within(result, 1)
 
   sign = if number.negative { -1 } else { 1 }
   var rest = number.abs(), columns = List<i128>()

@@ -2,7 +2,7 @@
 
 import ./columns { add_row, scaled }
 import ./factorial
-import ./places { Base, Places, Whole, held }
+import ./places { Base, Places, Whole, held, is_within, max_column }
 import ./sign { sign_of }
 
 part proofs/product
@@ -58,7 +58,9 @@ spec fn two_places_down(row: [Int]) -> [Int] {
 }
 
 pub fn columns(places: Places, left: [i128], right: [i128]) -> List<i128> {
+  proved require places.is_small(left), places.is_small(right)
   claim places.value(result) == places.value(left) * places.value(right)
+  claim is_within(result, max_column)
   claim if places is not :factorials or right.size <= max_untidy_rows {
     is_long_product(places, result, left, right)
   }
@@ -72,6 +74,8 @@ pub fn columns(places: Places, left: [i128], right: [i128]) -> List<i128> {
 
 // A number times a place's worth is that number shifted.
 fn power_columns(left: [i128], right: [i128]) -> List<i128> {
+  proved require is_within(left, 1 << 31), is_within(right, 1 << 31)
+  claim is_within(result, max_column)
   claim every base: Base { is_product(:powers(base), result, left, right) }
   claim every base: Base { is_long_product(:powers(base), result, left, right) }
 
@@ -81,6 +85,9 @@ fn power_columns(left: [i128], right: [i128]) -> List<i128> {
     invariant every base: Base { is_product(:powers(base), total, left, right[..place]) }
     invariant every base: Base { is_long_product(:powers(base), total, left, right[..place]) }
 
+    invariant is_within(total, place * (1 << 62))
+
+    proof products_are_within(left, 1 << 31, digit, 1 << 31)
     proof shifts_multiply(left, place)
     if digit != 0 { add_row(edit total, left, digit, place) }
   }
@@ -92,7 +99,8 @@ fn power_columns(left: [i128], right: [i128]) -> List<i128> {
 // before, by multiplying it by the radix and tidying it.
 fn factorial_columns(left: [i128], right: [i128], untidy_rows: Size) -> List<i128> {
   spec places = Places.factorials
-  claim is_product(places, result, left, right)
+  proved require places.is_small(left), places.is_small(right), untidy_rows <= max_untidy_rows
+  claim is_product(places, result, left, right), is_within(result, max_column)
   claim if right.size <= untidy_rows { is_long_product(places, result, left, right) }
 
   sign = sign_of(:factorials, left)
@@ -101,11 +109,15 @@ fn factorial_columns(left: [i128], right: [i128], untidy_rows: Size) -> List<i12
     invariant is_product(places, total, left, right[..place])
     invariant if place <= untidy_rows { is_long_product(places, total, left, right[..place]) }
     invariant places.value(row) == places.value(left).abs() * places.weight(place - 1)
+    invariant is_within(row, 1 << 48)
+    invariant is_within(total, if place <= untidy_rows { place * (1 << 80) } else { 1 << 97 })
 
     if place >= untidy_rows { total = tidied(total) }
+    proof products_are_within(row, 1 << 48, place + 1, 1 << 48)
     row = factorial.tidy(scaled(row, place + 1))
     proof factorial.standard_is_greedy(row)
     proof places.plain_is_unique(row, 1)
+    proof products_are_within(row, 1 << 48, sign * digit, place + 1)
 
     // This step only makes the proof quicker.
     prove sign * places.value(row) == places.value(left) * places.weight(place)
@@ -116,7 +128,9 @@ fn factorial_columns(left: [i128], right: [i128], untidy_rows: Size) -> List<i12
 }
 
 fn tidied(total: [i128]) -> List<i128> {
-  claim Places.factorials.value(result) == Places.factorials.value(total)
+  proved require is_within(total, max_column)
+  claim Places.factorials.value(result) == Places.factorials.value(total),
+    is_within(result, 1 << 48)
 
   sign = sign_of(:factorials, total)
   scaled(factorial.tidy(scaled(total, sign)), sign)
@@ -127,7 +141,9 @@ fn tidied(total: [i128]) -> List<i128> {
 // lowered row joins the one for that place.
 fn fibonacci_columns(left: [i128], right: [i128]) -> List<i128> {
   spec places = Places.fibonacci
+  proved require is_within(left, 1), is_within(right, 1)
   claim is_product(places, result, left, right), is_long_product(places, result, left, right)
+  claim is_within(result, max_column)
 
   proof empty_rows_add_nothing(right.size)
   var total = List<i128>(), row = List<i128>(), next_row = List<i128>()
@@ -145,6 +161,10 @@ fn fibonacci_columns(left: [i128], right: [i128]) -> List<i128> {
         == column_sum(places, left, right, at) - column_sum(places, left, right[..place], at)
     }
 
+    invariant holds_rows(row, right.size - place), holds_rows(next_row, right.size - place)
+    invariant is_within(total, (right.size - place) * (1 << 49))
+
+    proof products_are_within(left, 1, digit, 1)
     spec earlier = row
     if digit != 0 { add_row(edit row, left, digit) }
     prove every at: Size {
@@ -168,6 +188,7 @@ fn fibonacci_columns(left: [i128], right: [i128]) -> List<i128> {
 
 // Moves each Fibonacci digit two places down, where place -1 is worth 1 and place -2 is worth 0.
 fn lowered(row: [i128]) -> List<i128> {
+  proved require is_within(row, max_column)
   claim Places.fibonacci.value(result) == lowered_value(row), result == two_places_down(row)
 
   proof lowering(row)

@@ -4,10 +4,11 @@
 // until it has either grown too large for them or reached the bottom.
 
 import ./columns { largest }
-import ./places { Places, window_outweighs, with_window }
+import ./places { Places, is_within, max_column, window_outweighs, with_window }
 
 // Returns -1, 0 or 1.
 pub fn sign_of(places: Places, columns: [i128]) -> Int {
+  proved require is_within(columns, max_column)
   claim result == places.value(columns).sign()
 
   bound = largest(columns)

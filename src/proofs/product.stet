@@ -82,3 +82,16 @@ proof fn empty_rows_add_nothing(size: Int) {
     rows_add_up([], [], 1, [], size - 2, at)
   }
 }
+
+proof fn products_are_within(row: [Int], bound: Int, factor: Int, most: Int) {
+  require is_within(row, bound), -most <= factor <= most
+  claim every digit in row { -bound * most <= factor * digit <= bound * most }
+}
+
+// The most that so many rows of 0s and 1s come to. Lowering a row puts two places' worth in
+// place 0.
+spec fn holds_rows(row: [Int], count: Int) -> Bool {
+  every place, digit in row {
+    digit.abs() <= if place == 0 { 2 * count } else { count }
+  }
+}
