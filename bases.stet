@@ -21,6 +21,7 @@ import ./src/sign { sign_of }
 part src/proofs/bases
 
 must terminate
+must not panic
 
 // A way of writing integers, in which none has more than one standard spelling.
 pub type System { kind: Kind }

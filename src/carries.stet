@@ -3,7 +3,9 @@
 // Only one list of carries leads from given columns to given digits. So it's read off afterward, in
 // the same way for every system, and the passes that tidy don't have to keep it.
 
-import ./places { Places, held, is_within, max_column }
+import ./places { Places, below_second_place, held, is_steady, is_within, max_column }
+
+part proofs/carries
 
 // Each digit is its column, plus the carry into its place, less what it paid for those above it.
 // Nothing comes into the lowest place, or leaves the highest.
@@ -40,14 +42,10 @@ pub fn between(places: Places, columns: [i128], digits: [Int]) -> List<i128> {
     }
 
     // What the lower places have lost is what they've paid for.
-    invariant places.value(columns[..place]) - places.value(digits[..min(place, digits.size)])
-      == into_next * places.weight(place)
-        + if places is :fibonacci and place > 0 {
-          into_second * places.weight(place - 1)
-        } else {
-          0
-        }
+    invariant has_paid(places, columns, digits, place, into_next, into_second)
+    invariant if places is :fibonacci and place > 0 { is_steady(into_next, into_second) }
 
+    proof payment_fits(places, columns, digits, place, into_next, into_second)
     paid = match places {
       :fibonacci => into_next * (if place == 0 { 2 } else { 1 }) + into_second
       else => into_next * places.radix(place)

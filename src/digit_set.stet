@@ -60,7 +60,7 @@ pub spec fn DigitSet.can_write(self, number: Int) -> Bool {
 
 // The digits from the lowest upward, one for each remainder.
 pub fn DigitSet.run(base: Base, lowest: i32) -> DigitSet {
-  require -base.abs() < lowest <= 0
+  require -max(base, -base) < lowest <= 0
   claim result.base == base
   claim result.is_run(lowest)
 
@@ -114,6 +114,7 @@ data Split { digit: i128, carry: i128 }
 
 // Returns none if no digit leaves the same remainder as the total.
 fn DigitSet.split(self, total: i128) -> Split? {
+  proved require -8 * max_column <= total <= 8 * max_column
   claim if result is some(split) {
     @has(split.digit) and split.digit + @base * split.carry == total
   }
@@ -175,6 +176,7 @@ pub fn DigitSet.tidy(self, columns: [i128]) -> List<i128>? {
 // Carries one amount upward until nothing is left. A carry decides all that follow it, so one that
 // comes back would do so forever, as -1 does in ordinary decimal.
 fn DigitSet.spell(self, amount: i128) -> List<i128>? {
+  proved require -8 * max_column <= amount <= 8 * max_column
   claim if result is some(digits) { @leads(amount, digits, 0) } else { not @can_write(amount) }
 
   spec bound = max(max(amount, -amount), @reach)

@@ -17,6 +17,7 @@ pub fn tidy(columns: [i128]) -> List<i128> {
   for place, column in columns {
     invariant digits.size == place, every at, digit in digits { 0 <= digit <= at + 1 }
     invariant places.value(digits) + carry * places.weight(place) == places.value(columns[..place])
+    invariant -max_column <= carry <= max_column
 
     total = column + carry
     carry = total.floor_div(place + 2)

@@ -6,7 +6,8 @@
 
 import ./columns { drop_leading_zeros, largest }
 import ./places {
-  Places, below_second_place, is_within, max_column, window_moves_down, with_window,
+  Places, below_second_place, is_steady, is_within, window_outweighs, max_column, window_moves_down,
+  with_window,
 }
 import ./sign { fibonacci_sign }
 
@@ -44,6 +45,10 @@ pub fn tidy(columns: [i128]) -> List<i128> {
       <= with_window(padded[..place], here, below)
       < places.weight(if follows_one { place - 1 } else { place })
 
+    invariant is_steady(here, below)
+
+    proof window_outweighs(padded[..place + 1], here - 1, below, bound)
+    proof window_outweighs(padded[..place + 1], here, below, bound)
     proof window_moves_down(padded[..place + 1], here, below)
     proof places.change_digit(digits, place, 1)
     (here, below) = (here + below + padded[place], here)
@@ -64,10 +69,12 @@ pub fn tidy(columns: [i128]) -> List<i128> {
 // How many more places are sure to be enough for columns that are no larger than the bound. Every
 // two places at least double the worth.
 fn headroom(bound: i128) -> Size {
+  proved require bound <= max_column
   claim result % 2 == 1, (1 << (result / 2)) >= bound
 
   var places = 1, room: i128 = 1
   while room < bound {
+    invariant places % 2 == 1, room == 1 << (places / 2), 1 <= places <= 241
     decreases bound - room
 
     places += 2

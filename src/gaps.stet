@@ -44,7 +44,7 @@ pub fn nearest_gap(base: Base, digits: [i32]) -> Int? {
 
 // Says which of -limit..=limit can be written, by starting at zero and adding digits on the right.
 fn written_up_to(base: Base, digits: [i32], limit: Size) -> List<Bool> {
-  proved require every digit in digits { -limit < digit < limit }
+  proved require limit <= (1 << 32) + 1, every digit in digits { -limit < digit < limit }
   claim result.size == 2 * limit + 1
   claim every at, is_marked in result { is_marked == can_write(base, digits, at - limit) }
 

@@ -83,8 +83,13 @@ pub spec data Spelling { digits: List<Int> }
 // How many of this place make one of the next. Fibonacci places have no such whole number.
 pub fn Places.radix(self, place: Size) -> Int {
   require self is not :fibonacci
-  claim @weight(place + 1) == result * @weight(place)
+  claim result == @ratio(place), @weight(place + 1) == result * @weight(place)
 
+  if self is :powers(base) { base } else { place + 2 }
+}
+
+// The same for proofs, whose places have no limit.
+pub spec fn Places.ratio(self, place: Int) -> Int {
   if self is :powers(base) { base } else { place + 2 }
 }
 
@@ -109,6 +114,14 @@ pub spec fn with_window(columns: [Int], above: Int, on_top: Int) -> Int {
   Places.fibonacci.value(columns)
     + above * Places.fibonacci.weight(columns.size)
     + on_top * Places.fibonacci.weight(columns.size - 1)
+}
+
+// Why such a window doesn't overflow. Moving it down a place shrinks 2 × above - 3 × on_top by a
+// third, unless its two amounts are both large and of one sign, and then it outweighs the columns.
+pub spec fn is_steady(above: Int, on_top: Int) -> Bool {
+  (2 * above - 3 * on_top).abs() <= 14 * max_column
+    and above.abs() <= 18 * max_column
+    and on_top.abs() <= 18 * max_column
 }
 
 // Works downward, trading what each place holds for as much in each of the two below it.

@@ -4,7 +4,7 @@
 // until it has either grown too large for them or reached the bottom.
 
 import ./columns { largest }
-import ./places { Places, is_within, max_column, window_outweighs, with_window }
+import ./places { Places, is_steady, is_within, max_column, window_outweighs, with_window }
 
 // Returns -1, 0 or 1.
 pub fn sign_of(places: Places, columns: [i128]) -> Int {
@@ -27,8 +27,9 @@ pub data Top { place: Size, amount: i128 }
 // Merges columns from the top down, until none is left or they're worth more than twice the bound
 // in the place below.
 pub fn fold_top(places: Places, columns: [i128], bound: i128) -> Top {
-  require places is not :fibonacci, 0 <= bound <= 1 << 125
-  claim result.place <= columns.size
+  require places is not :fibonacci, 0 <= bound <= 2 * max_column
+  proved require is_within(columns, bound)
+  claim result.place <= columns.size, -3 * bound <= result.amount <= 3 * bound
   claim result.place == 0
     or not -2 * bound <= result.amount * places.radix(result.place - 1) <= 2 * bound
   claim places.value(columns)
@@ -39,6 +40,7 @@ pub fn fold_top(places: Places, columns: [i128], bound: i128) -> Top {
     // The amount stands for all the columns that have been merged.
     invariant places.value(columns)
       == places.value(columns[..place]) + amount * places.weight(place)
+    invariant -3 * bound <= amount <= 3 * bound
 
     // An amount that overflows here is far more than twice the bound.
     lowered = amount.checked_mul(places.radix(place - 1)) else break
@@ -54,11 +56,13 @@ pub fn fold_top(places: Places, columns: [i128], bound: i128) -> Top {
 // in their own top place. No column may be further from zero than the bound.
 pub fn fibonacci_sign(columns: [i128], above: i128, on_top: i128, bound: i128) -> Int {
   proved require bound >= 0, every column in columns { -bound <= column <= bound }
+  proved require bound <= max_column, is_steady(above, on_top)
   claim result == with_window(columns, above, on_top).sign()
 
   var here = above, below = on_top
   for at, column in reverse columns {
     invariant with_window(columns[..at], here, below) == with_window(columns, above, on_top)
+    invariant is_steady(here, below)
 
     proof window_outweighs(columns[..at + 1], here, below, bound)
     if here > bound and below > bound { return 1 }

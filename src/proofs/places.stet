@@ -48,7 +48,7 @@ pub proof fn Places.below_next_place(self, columns: [Int], bound: Int) {
 // An amount that's worth more than twice the bound in the columns' top place outweighs them all.
 pub proof fn Places.top_outweighs(self, columns: [Int], amount: Int, bound: Int) {
   spec place = columns.size - 1
-  spec radix = if self is :powers(base) { base } else { place + 2 }
+  spec radix = @ratio(place)
 
   require self is not :fibonacci, bound >= 0, every column in columns { -bound <= column <= bound }
 
@@ -95,7 +95,7 @@ proof fn Places.greedy_digits_match(self, a: [Int], b: [Int]) {
   @greedy_digits_match(a[..top], b[..top])
 }
 
-proof fn Places.weight_grows(self, low: Int, high: Int) {
+pub proof fn Places.weight_grows(self, low: Int, high: Int) {
   require 0 <= low <= high
   claim @weight(low).abs() <= @weight(high).abs()
 
@@ -156,7 +156,7 @@ proof fn fits_once(rest: Int, sign: Int, weight: Int) {
 }
 
 proof fn Places.stays_plain(self, digits: [Int], sign: Int, rest: Int, quotient: Int, digit: Int) {
-  spec radix = if self is :powers(base) { base } else { digits.size + 2 }
+  spec radix = @ratio(digits.size)
 
   require self is not :fibonacci, @is_plain(digits, sign), sign * rest * @weight(digits.size) >= 0
   require quotient * radix + digit == rest, digit.abs() < radix.abs(), digit * rest >= 0, rest != 0
