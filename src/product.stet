@@ -9,7 +9,7 @@ part proofs/product
 
 // Factorial digits grow with their place, so the sum of more rows than this might not fit in a
 // column. After so many, the sum is tidied before each row is added.
-pub const max_untidy_rows = 1 << 32
+const max_untidy_rows = 1 << 32
 
 // Each column adds up what the rows have in that place, with nothing carried.
 pub spec fn is_long_product(places: Places, columns: [Int], left: [Int], right: [Int]) -> Bool {
@@ -57,8 +57,14 @@ spec fn two_places_down(row: [Int]) -> [Int] {
   if row.size < 2 { [] } else { [row[1] + held(row, 2)] + row[min(3, row.size)..] }
 }
 
+// Standard digits can be multiplied at any length, and overfull i32s at a moderate one.
+spec fn has_room(places: Places, left: [Int], right: [Int]) -> Bool {
+  (places.is_small(left) and places.is_small(right))
+    or (is_within(left, 1 << 31) and is_within(right, 1 << 31) and right.size <= 1 << 28)
+}
+
 pub fn columns(places: Places, left: [i128], right: [i128]) -> List<i128> {
-  proved require places.is_small(left), places.is_small(right)
+  proved require has_room(places, left, right)
   claim places.value(result) == places.value(left) * places.value(right)
   claim is_within(result, max_column)
   claim if places is not :factorials or right.size <= max_untidy_rows {
@@ -84,7 +90,6 @@ fn power_columns(left: [i128], right: [i128]) -> List<i128> {
     // The rows so far make the product with the digits so far.
     invariant every base: Base { is_product(:powers(base), total, left, right[..place]) }
     invariant every base: Base { is_long_product(:powers(base), total, left, right[..place]) }
-
     invariant is_within(total, place * (1 << 62))
 
     proof products_are_within(left, 1 << 31, digit, 1 << 31)
@@ -99,7 +104,7 @@ fn power_columns(left: [i128], right: [i128]) -> List<i128> {
 // before, by multiplying it by the radix and tidying it.
 fn factorial_columns(left: [i128], right: [i128], untidy_rows: Size) -> List<i128> {
   spec places = Places.factorials
-  proved require places.is_small(left), places.is_small(right), untidy_rows <= max_untidy_rows
+  proved require has_room(places, left, right), untidy_rows <= max_untidy_rows
   claim is_product(places, result, left, right), is_within(result, max_column)
   claim if right.size <= untidy_rows { is_long_product(places, result, left, right) }
 
@@ -117,7 +122,7 @@ fn factorial_columns(left: [i128], right: [i128], untidy_rows: Size) -> List<i12
     row = factorial.tidy(scaled(row, place + 1))
     proof factorial.standard_is_greedy(row)
     proof places.plain_is_unique(row, 1)
-    proof products_are_within(row, 1 << 48, sign * digit, place + 1)
+    proof products_are_within(row, 1 << 48, sign * digit, max(place + 1, 1 << 31))
 
     // This step only makes the proof quicker.
     prove sign * places.value(row) == places.value(left) * places.weight(place)
@@ -141,10 +146,11 @@ fn tidied(total: [i128]) -> List<i128> {
 // lowered row joins the one for that place.
 fn fibonacci_columns(left: [i128], right: [i128]) -> List<i128> {
   spec places = Places.fibonacci
-  proved require is_within(left, 1), is_within(right, 1)
+  proved require has_room(places, left, right)
   claim is_product(places, result, left, right), is_long_product(places, result, left, right)
   claim is_within(result, max_column)
 
+  spec is_short = right.size <= 1 << 28
   proof empty_rows_add_nothing(right.size)
   var total = List<i128>(), row = List<i128>(), next_row = List<i128>()
   for place, digit in reverse right {
@@ -161,10 +167,12 @@ fn fibonacci_columns(left: [i128], right: [i128]) -> List<i128> {
         == column_sum(places, left, right, at) - column_sum(places, left, right[..place], at)
     }
 
-    invariant holds_rows(row, right.size - place), holds_rows(next_row, right.size - place)
-    invariant is_within(total, (right.size - place) * (1 << 49))
+    invariant holds_rows(row, right.size - place, is_short)
+    invariant holds_rows(next_row, right.size - place, is_short)
+    invariant is_within(total, (right.size - place) * if is_short { 1 << 91 } else { 1 << 49 })
 
-    proof products_are_within(left, 1, digit, 1)
+    spec most = if is_short { 1 << 31 } else { 1 }
+    proof products_are_within(left, most, digit, most)
     spec earlier = row
     if digit != 0 { add_row(edit row, left, digit) }
     prove every at: Size {

@@ -88,10 +88,11 @@ proof fn products_are_within(row: [Int], bound: Int, factor: Int, most: Int) {
   claim every digit in row { -bound * most <= factor * digit <= bound * most }
 }
 
-// The most that so many rows of 0s and 1s come to. Lowering a row puts two places' worth in
-// place 0.
-spec fn holds_rows(row: [Int], count: Int) -> Bool {
+// The most that so many rows come to, if they're of i32s times i32s, or else of 0s and 1s. Lowering
+// a row puts two places' worth in place 0.
+spec fn holds_rows(row: [Int], count: Int, is_overfull: Bool) -> Bool {
+  most = if is_overfull { count * (1 << 62) } else { count }
   every place, digit in row {
-    digit.abs() <= if place == 0 { 2 * count } else { count }
+    digit.abs() <= if place == 0 { 2 * most } else { most }
   }
 }
