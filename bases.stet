@@ -77,6 +77,9 @@ pub const default_max_digit: i32 = 1_000_000
 pub fn System.negative(base: Int) -> System fails BadSystem {
   claim succeeds == (-i32.max_value() <= base <= -2)
   claim if succeeds { result.writes_everything() and result.is_run(base, 0) }
+  claim if fails BadSystem(reason) {
+    reason == if base >= 0 { :base_not_negative(base) } else { :base_out_of_range(base) }
+  }
 
   if base >= 0 { fail :base_not_negative(base) }
   set = DigitSet.run(checked_base(base), 0)
@@ -90,6 +93,9 @@ pub fn System.balanced(base: Int) -> System fails BadSystem {
   claim succeeds
     == (base % 2 != 0 and (3 <= base <= i32.max_value() or 3 <= -base <= i32.max_value()))
   claim if succeeds { result.writes_everything() and result.is_run(base, -half) }
+  claim if fails BadSystem(reason) {
+    reason == if is_base(base) { :base_not_odd(base) } else { :base_out_of_range(base) }
+  }
 
   checked = checked_base(base)
   if base % 2 == 0 { fail :base_not_odd(base) }
