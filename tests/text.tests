@@ -1,4 +1,4 @@
-import bases { NotStandard, System, Unreadable, read_digits }
+import bases { BadSystem, NotStandard, System, Unreadable, read_digits }
 import ./model { Sample }
 
 test "a numeral prints from its highest place" {
@@ -60,4 +60,36 @@ test "a working prints as a table" {
 test "from_digits takes long spellings with leading zeros" (sample: Sample, digits: List<Int>) {
   numeral = sample.system().tidy(digits).result
   expect sample.system().from_digits(numeral.digits + [0, 0]) == numeral
+}
+
+test "its table has a column for each place, even above the result's digits" {
+  ternary = System.balanced(3)
+  difference = ternary.from_int(5).sub(ternary.from_int(4))
+  expect "{difference}".lines().map(line => line.words().list().join(" "))
+    == ["place 2 1 0", "column 1 -2 -2", "carry in -1 -1", "digit 1"]
+}
+
+test "only factorial and Fibonacci numerals print with a sign" {
+  expect "{System.negative(-2).from_int(-1)}" == "11"
+  expect "{System.custom(3, [0, 1, -7]).from_int(-7)}" == "(-7)"
+  expect "{System.fibonacci().from_int(4)}" == "101"
+}
+
+test "a minus sign negates every digit in any system" {
+  expect System.balanced(3).parse("-1(-1)0").to_int() == -6
+}
+
+test "each refusal's message names what was wrong" {
+  expect "{BadSystem.base_out_of_range(1)}" == "base 1 isn't from 2 to 2147483647, or minus that"
+  expect "{BadSystem.base_not_negative(2)}" == "base 2 isn't negative"
+  expect "{BadSystem.base_not_odd(4)}" == "base 4 is even, so its digits can't be balanced"
+  expect "{BadSystem.digit_too_large(-9)}" == "the digit -9 is further from zero than max_digit"
+  expect "{BadSystem.cannot_write(-2)}" == "these digits can't write -2"
+  expect "{BadSystem.same_remainder(-1, 1)}"
+    == "the digits -1 and 1 differ by a multiple of the base"
+  expect "{NotStandard {}}" == "these digits aren't in the system's standard form"
+  expect "{Unreadable { offset: 3 }}" == "expected a digit, such as 7 or (-12), at byte 3"
+
+  message = "{System.partial(2, [0, 1]).from_int(5).neg()}" catch e { "{e}" }
+  expect message == "these digits can't write -5"
 }
