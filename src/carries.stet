@@ -37,12 +37,16 @@ pub fn between(places: Places, columns: [i128], digits: [Int]) -> List<i128> {
   var into_next: i128 = 0, into_second: i128 = 0
   for place, column in reverse columns {
     invariant into_next == held(carries, place), into_second == held(carries, place + 1)
+
+    // The carries found so far account for the digits above.
     invariant every done in place..columns.size {
       held(digits, done) == columns[done] + carries[done] - paid_by(places, carries, done)
     }
 
     // What the lower places have lost is what they've paid for.
     invariant has_paid(places, columns, digits, place, into_next, into_second)
+
+    // So Fibonacci carries stay small, although each is the sum of the two above it.
     invariant if places is :fibonacci and place > 0 { is_steady(into_next, into_second) }
 
     proof payment_fits(places, columns, digits, place, into_next, into_second)

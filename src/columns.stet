@@ -19,10 +19,6 @@ pub fn add_row(edit columns: List<i128>, row: [i128], factor: i128, from: Size =
   prove every places: Places { places.value(columns) == places.value(old columns) }
 
   for at, digit in row {
-    invariant every place, column in columns {
-      column == held(old columns, place) + factor * held(row[..at], place - from)
-    }
-
     spec before = columns
     columns[from + at] += factor * digit
     prove every places: Places {

@@ -182,6 +182,7 @@ fn DigitSet.spell(self, amount: i128) -> List<i128>? {
   spec bound = max(max(amount, -amount), @reach)
   var digits = List<i128>(), carry = amount, seen = Set<i128>()
   while carry != 0 {
+    // The carry is what's left of the amount once these digits are taken off.
     invariant @leads(amount, digits, carry)
     invariant @is_trail(seen.keys(), carry)
     invariant -bound <= carry <= bound, every earlier in seen { -bound <= earlier <= bound }

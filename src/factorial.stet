@@ -17,6 +17,8 @@ pub fn tidy(columns: [i128]) -> List<i128> {
   for place, column in columns {
     invariant digits.size == place, every at, digit in digits { 0 <= digit <= at + 1 }
     invariant places.value(digits) + carry * places.weight(place) == places.value(columns[..place])
+
+    // Every radix is 2 or more, so a carry never outgrows the columns.
     invariant -max_column <= carry <= max_column
 
     total = column + carry

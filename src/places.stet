@@ -149,6 +149,8 @@ pub fn Places.spread(self, number: big.Integer) -> List<i128> {
   var columns = List<i128>(), rest = number
   while not rest.is_zero() {
     invariant @value(columns) + rest.value() * @weight(columns.size) == number.value()
+
+    // Division rounds toward zero, so no part of the number has the other sign.
     invariant @is_plain(columns, sign), sign * rest.value() * @weight(columns.size) >= 0
     invariant rest.value() != 0 or columns.last() != 0, @is_small(columns)
     decreases rest.value().abs()

@@ -89,7 +89,6 @@ fn power_columns(left: [i128], right: [i128]) -> List<i128> {
   for place, digit in right {
     // The rows so far make the product with the digits so far.
     invariant every base: Base { is_product(:powers(base), total, left, right[..place]) }
-    invariant every base: Base { is_long_product(:powers(base), total, left, right[..place]) }
     invariant is_within(total, place * (1 << 62))
 
     proof products_are_within(left, 1 << 31, digit, 1 << 31)
@@ -114,11 +113,9 @@ fn factorial_columns(left: [i128], right: [i128], untidy_rows: Size) -> List<i12
     invariant is_product(places, total, left, right[..place])
     invariant if place <= untidy_rows { is_long_product(places, total, left, right[..place]) }
     invariant places.value(row) == places.value(left).abs() * places.weight(place - 1)
-    invariant is_within(row, 1 << 48)
     invariant is_within(total, if place <= untidy_rows { place * (1 << 80) } else { 1 << 97 })
 
     if place >= untidy_rows { total = tidied(total) }
-    proof products_are_within(row, 1 << 48, place + 1, 1 << 48)
     row = factorial.tidy(scaled(row, place + 1))
     proof factorial.standard_is_greedy(row)
     proof places.plain_is_unique(row, 1)

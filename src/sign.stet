@@ -40,7 +40,6 @@ pub fn fold_top(places: Places, columns: [i128], bound: i128) -> Top {
     // The amount stands for all the columns that have been merged.
     invariant places.value(columns)
       == places.value(columns[..place]) + amount * places.weight(place)
-    invariant -3 * bound <= amount <= 3 * bound
 
     // An amount that overflows here is far more than twice the bound.
     lowered = amount.checked_mul(places.radix(place - 1)) else break

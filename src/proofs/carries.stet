@@ -65,8 +65,6 @@ proof fn payment_fits(
 
   loss_is_small(places, columns, digits, place)
   lost = columns[place] - held(digits, place)
-  prove (next * places.ratio(place) - lost) * places.weight(place)
-    == loss(places, columns, digits, place)
   factor_is_small(next * places.ratio(place) - lost, places.weight(place), 2 * max_column)
 }
 

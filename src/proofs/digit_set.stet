@@ -34,8 +34,6 @@ proof fn clashes_share_remainders(base: Base, digits: [Int]) {
     every b in digits {
       if is_clash(base, a, b) { a.floor_mod(base.abs()) == b.floor_mod(base.abs()) }
     }
-  } by {
-    same_remainder(base, b, (a - b) / base)
   }
 }
 
@@ -142,7 +140,6 @@ pub proof fn DigitSet.standard_is_unique(self, a: [Int], b: [Int]) {
   claim a == b
 
   if a.size == 0 { return }
-  lowest_digit(@base, a)
   lowest_digit(@base, b)
   @splits_one_way(a[0], @value(a[1..]), b[0], @value(b[1..]))
   @standard_is_unique(a[1..], b[1..])

@@ -165,8 +165,6 @@ proof fn Places.stays_plain(self, digits: [Int], sign: Int, rest: Int, quotient:
 
   weight = @weight(digits.size)
   prove @weight(digits.size + 1) == radix * weight
-  prove quotient * radix * rest >= 0
-  prove sign * digit * weight >= 0
   prove sign * digit * weight + weight.abs() <= (radix * weight).abs()
 }
 
@@ -194,11 +192,6 @@ proof fn Places.finds_first_above(self, number: Int, from: Int, size: Int) {
 pub proof fn Places.plain_is_unique(self, digits: [Int], sign: Int) {
   require @is_plain(digits, sign), digits.last() != 0
   claim digits == @plain_digits(@value(digits))
-
-  if digits.last() is some(top) {
-    lower = digits[..digits.size - 1]
-    divides_exactly(@value(digits), sign, @weight(lower.size), top, @value(lower))
-  }
 
   @shares_out(digits, sign)
   @finds_first_above(@value(digits), 0, digits.size)
