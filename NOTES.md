@@ -15,6 +15,9 @@
 4. Converting to another system and back gives the digits that I started with.
 5. If my digit set can't write some number, I'm told that number, and it really can't be written.
 6. Carrying never loops forever.
+7. The columns that I'm shown come from the digits that I gave, and not from the answer.
+8. A base, a digit set or a spelling is only refused for a reason that's true.
+9. No call overflows or panics, however long the numbers are.
 
 ## Other rules
 - Zero is the empty list of digits even in a set without 0, so it's never reported as unwritable.
@@ -26,4 +29,5 @@
 - `==` on numerals also compares their systems, and a custom system is never `==` to a built-in one,
   even with the same digits. `compare` looks only at values.
 - A product's carries are those from adding up its rows. In factorial places each row is tidied as
-  it's made, and those carries aren't recorded.
+  it's made, and those carries aren't recorded. Nor are those from tidying the sum so far, which is
+  done before each row after the first 2^32.

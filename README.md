@@ -70,6 +70,11 @@ the table above. A negative carry is a borrow. A carry of 1 costs the place belo
 Fibonacci places, 1 from each of the two places below (2 from place 0, for a carry into place 1).
 Fibonacci carries go both ways, so each is the net amount.
 
+A product has a row for each digit of b, which is that digit times a moved to its place. In a base,
+a is just shifted. In factorial places it's multiplied by the place's worth and tidied, and in
+Fibonacci places each pair of 1s becomes a few places, as 5 × 8 is 34 + 5 + 1. If b's places aren't
+a's, it's first shared out over a's, each taking as much as fits from the top down.
+
 ## Sizes
 Tidying, adding, subtracting and comparing take time in proportion to the length, which is 0.1 s or
 less for a million digits. Multiplying and converting take its square: 10,000 digits multiply in
@@ -84,19 +89,33 @@ for 100,000 digits in base 10.
 ## What's proved
 These hold for every system and every length:
 - Tidying keeps the value, and its carries lead from the digits you gave to the result's, place by
-  place. The carries of a sum, a difference or a product lead from its columns to its result.
+  place.
+- The columns of a sum, a difference or a negation are the operands' digits, added, subtracted or
+  negated place by place. Those of a product add up the rows of its long multiplication. In each
+  case the carries lead from those columns to the result.
 - Every Numeral is in standard form, and no integer has two standard spellings in one system.
+  `from_digits` takes every standard spelling, with or without leading zeros, and nothing else.
 - Sums, differences, products, negations, comparisons and conversions are exact. Converting to
   another system and back gives the same digits.
-- Those calls only fail if no list of the system's digits is worth the answer, and so never in a
-  system that isn't `partial`. When `tidy` fails, it names the value of the digits that it was given.
-- A number that `custom` or `find_unwritable` reports can't be written. `find_unwritable` reports one
-  whenever there is one, and none is nearer zero. A set that `custom` accepts writes every integer.
-- Every loop ends.
+- A call only fails with `Unwritable` if no list of the system's digits is worth its answer, and so
+  never in a system that isn't `partial`. The number that it names is that answer.
+- If a base and its digits are within their limits and miss some number, `custom` and
+  `find_unwritable` report one. It can't be written, none is nearer zero, and of a tie it's the
+  positive one.
+- `partial` takes just the sets that are within the limits and have no two digits that differ by a
+  multiple of the base. `custom` takes just those of them that write every integer. Whenever a base
+  or a set is refused, the reason given is true.
+- No call overflows or panics, including printing and parsing, and every loop ends.
 
-The proofs are about calls that return or fail. Overflow is checked at run time, and would panic
-rather than give a wrong answer. Tests with the largest digits and bases haven't caused one.
+Where the proofs stop:
+- A call can still run out of memory, and no proof says how long it takes.
+- A factorial product with more than 2^32 rows is tidied along the way, so that its columns fit. They
+  are proved to be worth the product and to lead to the result, but aren't the plain sum of its rows.
+- `parse` is proved to take just the standard spellings among the digits that it reads. Reading them
+  from the text is only tested.
+- The proofs take the claims of Stet's `big` and standard libraries as given.
 
-These are only tested: printing and parsing, that `from_digits` takes every standard spelling, that
-`custom` and `partial` take every set that they should, and the speeds above. The tests also compare
-the arithmetic with big integers, and make each recorded carry by hand.
+These are only tested: what's printed, including the table and the messages, `==` on systems and
+numerals, and the default `max_digit`. A script runs each operation at the sizes above and prints its
+time, but sets no limit on it. The tests also compare the arithmetic with big integers, work out
+each record's columns from the operands, and make each recorded carry by hand.
