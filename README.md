@@ -109,13 +109,14 @@ These hold for every system and every length:
 
 Where the proofs stop:
 - A call can still run out of memory, and no proof says how long it takes.
-- A factorial product with more than 2^32 rows is tidied along the way, so that its columns fit. They
-  are proved to be worth the product and to lead to the result, but aren't the plain sum of its rows.
+- A factorial product with more than 2^32 rows is tidied along the way, so that its columns fit.
+  They're proved to be worth the product and to lead to the result, but aren't the plain sum of its
+  rows.
 - `parse` is proved to take just the standard spellings among the digits that it reads. Reading them
   from the text is only tested.
 - The proofs take the claims of Stet's `big` and standard libraries as given.
 
 These are only tested: what's printed, including the table and the messages, `==` on systems and
-numerals, and the default `max_digit`. A script runs each operation at the sizes above and prints its
-time, but sets no limit on it. The tests also compare the arithmetic with big integers, work out
-each record's columns from the operands, and make each recorded carry by hand.
+numerals, and the default `max_digit`. A script runs the main operations on long numbers and prints
+their times, but sets no limit on them. The tests also compare the arithmetic with big integers,
+work out each record's columns from the operands, and make each recorded carry by hand.

@@ -60,6 +60,7 @@ pub spec fn DigitSet.can_write(self, number: Int) -> Bool {
 
 // The digits from the lowest upward, one for each remainder.
 pub fn DigitSet.run(base: Base, lowest: i32) -> DigitSet {
+  // `must not panic` refuses a call of abs in a require.
   require -max(base, -base) < lowest <= 0
   claim result.base == base
   claim result.is_run(lowest)
