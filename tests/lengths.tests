@@ -1,10 +1,14 @@
 // Calls that need only a few passes over a long number. One that takes the square of its length
 // goes past the limit on a test's steps.
 import bases { Numeral, System }
+import ./model { Sample }
 
-const long_size = 200_000
+const long_size = 1_000_000
 
-fn long_numeral(system: System) -> Numeral { system.tidy(List.filled(long_size, 1)).result }
+// It's positive in every system, since its top place is an even one.
+fn long_numeral(system: System) -> Numeral {
+  system.tidy(List.filled_by(long_size + 1, place => if place % 2 == 0 { 1 } else { 0 })).result
+}
 
 test "a long number is soon known not to fit an Int" {
   expect long_numeral(System.factorial()).to_int() is none
@@ -12,4 +16,15 @@ test "a long number is soon known not to fit an Int" {
 
 test "a short number is soon compared with a long one in another system" {
   expect System.balanced(3).from_int(2).compare(long_numeral(System.factorial())) == -1
+}
+
+test "no question about the size of a long number converts it" {
+  long = long_numeral(each(Sample.all).system())
+  expect long.sign() == 1 and long.to_int() is none
+
+  // At least one of these has other places than the long number's.
+  for system in [System.negative(-2), System.fibonacci()] {
+    short = system.from_int(Int.max_value())
+    expect long.compare(short) == 1 and short.compare(long) == -1
+  }
 }
