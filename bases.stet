@@ -299,7 +299,17 @@ pub fn Numeral.to_int(self) -> Int? {
     not Int.min_value() <= @value() <= Int.max_value()
   }
 
+  // Converting takes the square of the length, so a number that won't fit is ruled out first.
+  if @compare_int(Int.min_value()) < 0 or @compare_int(Int.max_value()) > 0 { return none }
   @to_big().to_int()
+}
+
+fn Numeral.compare_int(self, number: Int) -> Int {
+  claim result == (@value() - number).sign()
+
+  var columns = widened(@digits)
+  add_row(edit columns, [number], -1)
+  sign_of(@system.places(), columns)
 }
 
 // The same number in another system.
@@ -414,7 +424,23 @@ pub fn Numeral.neg(self) -> Working fails Unwritable {
 pub fn Numeral.compare(self, other: Numeral) -> Int {
   claim result == (@value() - other.value()).sign()
 
-  sign_of(@system.places(), @columns_plus(other, -1))
+  // One of them may have to be converted to the other's places, and the smaller is quicker.
+  if @rough_bits() < other.rough_bits() {
+    -sign_of(other.system.places(), other.columns_plus(self, -1))
+  } else {
+    sign_of(@system.places(), @columns_plus(other, -1))
+  }
+}
+
+// About how many bits a number with this many places has.
+fn Numeral.rough_bits(self) -> Int {
+  per_place = match @system.places() {
+    :powers(base) => base.abs().bit_width() - 1
+    :factorials => @digits.size.bit_width()
+    :fibonacci => 1
+  }
+
+  @digits.size * per_place
 }
 
 // Returns -1, 0 or 1, as this number is negative, zero or positive.

@@ -28,3 +28,9 @@ test "no question about the size of a long number converts it" {
     expect long.compare(short) == 1 and short.compare(long) == -1
   }
 }
+
+test "compare converts the smaller number, even if it has more digits" {
+  wide = System.balanced(2_147_483_647).from_digits(List.filled(50_000, 1))
+  narrow = System.negative(-2).from_digits(List.filled(50_001, 1))
+  expect wide.compare(narrow) == 1 and narrow.compare(wide) == -1
+}

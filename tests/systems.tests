@@ -34,7 +34,9 @@ test "converting there and back is exact" (from: Sample, to: Sample, factors: Li
 }
 
 test "a number beyond an Int has no to_int" {
-  expect System.fibonacci().from_big(big.Integer.from_int(2).pow(63)).to_int() is none
+  system = each(Sample.all).system()
+  expect system.from_big(big.Integer.from_int(Int.max_value()).add_int(1)).to_int() is none
+  expect system.from_big(big.Integer.from_int(Int.min_value()).sub_int(1)).to_int() is none
 }
 
 test "a base that can't work is refused" {
