@@ -34,3 +34,8 @@ test "compare converts the smaller number, even if it has more digits" {
   narrow = System.negative(-2).from_digits(List.filled(50_001, 1))
   expect wide.compare(narrow) == 1 and narrow.compare(wide) == -1
 }
+
+test "a short factorial number soon multiplies a long one" {
+  (two, long) = (System.factorial().from_int(2), long_numeral(System.factorial()))
+  expect two.mul(long).result == long.add(long).result
+}
