@@ -39,3 +39,11 @@ test "a short factorial number soon multiplies a long one" {
   (two, long) = (System.factorial().from_int(2), long_numeral(System.factorial()))
   expect two.mul(long).result == long.add(long).result
 }
+
+test "arithmetic on a short number and a long one is quick, whichever comes first" {
+  system = each(Sample.all).system()
+  (three, long) = (system.from_int(3), long_numeral(system))
+  (a, b) = each((three, long), (long, three))
+  expect a.mul(b).result == long.add(long).result.add(long).result
+  expect a.add(b).result.sub(b).result == a
+}
