@@ -10,6 +10,11 @@ test "a negative column borrows" {
   expect tidy([-2, 1]) == []
 }
 
+test "columns that start at a higher place carry at that place's limit" {
+  // 19 × 24 is 4 × 24 + 3 × 120.
+  expect tidy([19], from: 3) == [4, 3]
+}
+
 test "any columns tidy to digits within their limits" (raw: List<u64>) {
   columns = raw.map(digit => i128(digit))
   digits = tidy(columns)

@@ -100,7 +100,8 @@ fn power_columns(left: [i128], right: [i128]) -> List<i128> {
 }
 
 // Shifting multiplies each factorial place by a different amount. So each row is made from the one
-// before, by multiplying it by the radix and tidying it.
+// before, by multiplying it by the radix and tidying it. A row has only zeros below its own place,
+// and leaves those out, so that a short number's rows stay short.
 fn factorial_columns(left: [i128], right: [i128], untidy_rows: Size) -> List<i128> {
   spec places = Places.factorials
   proved require has_room(places, left, right), untidy_rows <= max_untidy_rows
@@ -108,25 +109,43 @@ fn factorial_columns(left: [i128], right: [i128], untidy_rows: Size) -> List<i12
   claim if right.size <= untidy_rows { is_long_product(places, result, left, right) }
 
   sign = sign_of(:factorials, left)
-  var total = List<i128>(), row = scaled(left, sign)
+  var total = List<i128>(), untidy_row = scaled(left, sign)
   for place, digit in right {
     invariant is_product(places, total, left, right[..place])
     invariant if place <= untidy_rows { is_long_product(places, total, left, right[..place]) }
-    invariant places.value(row) == places.value(left).abs() * places.weight(place - 1)
-    invariant is_within(total, if place <= untidy_rows { place * (1 << 80) } else { 1 << 97 })
+    invariant places.shifted_value(untidy_row, place)
+      == places.value(left).abs() * places.weight(place)
+    invariant is_within(untidy_row, max_column)
+    invariant is_within(total, if place <= untidy_rows { place * (1 << 81) } else { 1 << 98 })
 
     if place >= untidy_rows { total = tidied(total) }
-    row = factorial.tidy(scaled(row, place + 1))
-    proof factorial.standard_is_greedy(row)
-    proof places.plain_is_unique(row, 1)
-    proof products_are_within(row, 1 << 48, sign * digit, max(place + 1, 1 << 31))
+    row = factorial.tidy(untidy_row, place)
+    proof row_is_plain(row, place)
+    proof products_are_within(row, 1 << 49, sign * digit, max(place + 1, 1 << 31))
 
     // This step only makes the proof quicker.
-    prove sign * places.value(row) == places.value(left) * places.weight(place)
-    add_row(edit total, row, sign * digit)
+    prove sign * places.shifted_value(row, place) == places.value(left) * places.weight(place)
+    if not row.is_empty() { add_row(edit total, row, sign * digit, place) }
+    untidy_row = raised(row, place)
   }
 
   total
+}
+
+// Multiplies a factorial row that starts at this place by the place's radix. That moves its lowest
+// digit up a place, so the result starts there.
+fn raised(row: [i128], place: Size) -> List<i128> {
+  spec places = Places.factorials
+  proved require is_within(row, 1 << 49)
+  claim places.shifted_value(result, place + 1) == (place + 2) * places.shifted_value(row, place)
+  claim is_within(result, max_column)
+
+  lowest = row.first() else return []
+  proof products_are_within(row[1..], 1 << 49, place + 2, 1 << 57)
+  var higher = scaled(row[1..], place + 2)
+  add_row(edit higher, [lowest], 1)
+  proof raising(row, higher, place)
+  higher
 }
 
 fn tidied(total: [i128]) -> List<i128> {

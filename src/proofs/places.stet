@@ -13,6 +13,15 @@ pub proof fn Places.leading_zeros(self, digits: [Int], size: Int) {
   claim @value(digits) == @value(digits[..size])
 }
 
+pub proof fn Places.shifted_leading_zeros(self, digits: [Int], size: Int, from: Int) {
+  require 0 <= size <= digits.size, every i in size..digits.size { digits[i] == 0 }
+  claim @shifted_value(digits, from) == @shifted_value(digits[..size], from)
+
+  if size < digits.size {
+    @shifted_leading_zeros(digits[..digits.size - 1], size, from)
+  }
+}
+
 pub proof fn Places.scale(self, digits: [Int], scaled: [Int], factor: Int) {
   require scaled.size == digits.size, every i, digit in digits { scaled[i] == factor * digit }
   claim @value(scaled) == factor * @value(digits)

@@ -12,6 +12,52 @@ proof fn shifts_multiply(row: [Int], place: Int) {
   }
 }
 
+proof fn zeros_below(digits: [Int], place: Int) {
+  spec places = Places.factorials
+
+  require 0 <= place <= digits.size, every i in 0..place { digits[i] == 0 }
+
+  claim places.value(digits) == places.shifted_value(digits[place..], place)
+
+  if digits.size > place {
+    zeros_below(digits[..digits.size - 1], place)
+  } else {
+    places.leading_zeros(digits, 0)
+  }
+}
+
+// With zeros below it, a tidy factorial row is the one that row_digit speaks of.
+proof fn row_is_plain(row: [Int], from: Int) {
+  spec places = Places.factorials
+
+  require from >= 0, factorial.is_standard_from(row, from)
+
+  claim every place: Size {
+    held(places.plain_digits(places.shifted_value(row, from)), place) == held(row, place - from)
+  }
+
+  if row.size == 0 { return }
+  whole = range_list(0, from).map(_ => 0) + row
+  zeros_below(whole, from)
+  factorial.standard_is_greedy(whole)
+  places.plain_is_unique(whole, 1)
+}
+
+proof fn raising(row: [Int], higher: [Int], place: Int) {
+  spec places = Places.factorials
+
+  require place >= 0, row.size > 0, higher.size == max(row.size - 1, 1)
+  require every at, column in higher {
+    column == (place + 2) * held(row, at + 1) + if at == 0 { row[0] } else { 0 }
+  }
+
+  claim places.shifted_value(higher, place + 1) == (place + 2) * places.shifted_value(row, place)
+
+  if row.size > 2 {
+    raising(row[..row.size - 1], higher[..higher.size - 1], place)
+  }
+}
+
 // The worth of the Fibonacci place that's two below this one.
 spec fn two_below(place: Int) -> Int {
   if place <= 0 { 0 } else { Places.fibonacci.weight(place - 2) }
