@@ -119,3 +119,8 @@ test "a custom system isn't a built-in one, though their numerals compare" {
   (custom, built_in) = (System.custom(-2, [0, 1]).from_int(5), System.negative(-2).from_int(5))
   expect custom.digits == built_in.digits and custom != built_in and custom.compare(built_in) == 0
 }
+
+test "repeating a set's digits doesn't slow its check" {
+  digits: List<Int> = [0, 1, -531_439]
+  expect System.custom(3, List.filled_by(300_000, i => digits[i % 3])) == System.custom(3, digits)
+}
