@@ -29,7 +29,10 @@ pub fn nearest_gap(base: Base, digits: [i32]) -> Int? {
   var limit = 1
   for digit in digits { limit = max(limit, 2 * Int(digit).abs() + 1) }
 
-  is_written = written_up_to(base, digits, limit)
+  // The search tries each digit on each integer, so a repeat would cost as much as another digit.
+  distinct = Set.of(digits).keys()
+  proof repeats_write_nothing_more(base, digits, distinct)
+  is_written = written_up_to(base, distinct, limit)
   for distance in 1..limit + 1 {
     if not is_written[limit + distance] { return distance }
     if not is_written[limit - distance] { return -distance }

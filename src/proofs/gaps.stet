@@ -6,6 +6,14 @@ spec fn spells(base: Base, digits: [Int], spelling: [Int], number: Int) -> Bool 
 
 proof fn writes_zero(base: Base, digits: [Int]) { claim can_write(base, digits, 0) }
 
+proof fn repeats_write_nothing_more(base: Base, digits: [Int], distinct: [Int]) {
+  require every digit in digits { distinct.has(digit) }
+  require every digit in distinct { digits.has(digit) }
+  claim every number: Int {
+    can_write(base, digits, number) == can_write(base, distinct, number)
+  }
+}
+
 proof fn add_digit(base: Base, digits: [Int], number: Int, digit: Int) {
   require can_write(base, digits, number), digits.has(digit)
   claim can_write(base, digits, number * base + digit)
