@@ -251,6 +251,8 @@ pub fn System.parse(self, text: Str) -> Numeral fails Unreadable | NotStandard {
     } else {
       fails NotStandard(_)
     }
+  } else {
+    fails Unreadable(_)
   }
 
   @from_digits(read_digits(text))
