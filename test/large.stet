@@ -1,14 +1,19 @@
-// Runs each operation on long numbers, checks its answer, and prints how long it took.
+// Runs each operation on long numbers, checks its answer and its time, and prints that time.
 import bases { Numeral, System, find_unwritable }
 import random
 
 const linear_size = 1_000_000
 const quadratic_size = 10_000
 
+// Each operation takes under a second. This leaves room for a slow, busy machine.
+const time_limit = 20s
+
 fn timed<T: Owned, E>(what: Str, work: fn() -> T fails E) -> T fails E {
   start = Clock.monotonic()
   answer = work()
-  Console.print("  {what}: {(Clock.monotonic() - start).ms()} ms")
+  elapsed = Clock.monotonic() - start
+  Console.print("  {what}: {elapsed.ms()} ms")
+  if elapsed > time_limit { panic("{what} took too long") }
   answer
 }
 
