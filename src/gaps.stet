@@ -30,9 +30,14 @@ pub fn nearest_gap(base: Base, digits: [i32]) -> Int? {
   for digit in digits { limit = max(limit, 2 * Int(digit).abs() + 1) }
 
   // The search tries each digit on each integer, so a repeat would cost as much as another digit.
-  distinct = Set.of(digits).keys()
-  proof repeats_write_nothing_more(base, digits, distinct)
+  distinct = without_repeats(digits)
   is_written = written_up_to(base, distinct, limit)
+  prove every number in -limit..limit + 1 {
+    is_written[limit + number] == can_write(base, digits, number)
+  } by {
+    repeats_write_nothing_more(base, digits, distinct, number)
+  }
+
   for distance in 1..limit + 1 {
     if not is_written[limit + distance] { return distance }
     if not is_written[limit - distance] { return -distance }
@@ -43,6 +48,13 @@ pub fn nearest_gap(base: Base, digits: [i32]) -> Int? {
   }
 
   none
+}
+
+fn without_repeats(digits: [i32]) -> List<i32> {
+  claim every digit in digits { result.has(digit) }
+  claim every digit in result { digits.has(digit) }
+
+  Set.of(digits).keys()
 }
 
 // Says which of -limit..=limit can be written, by starting at zero and adding digits on the right.

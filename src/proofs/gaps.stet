@@ -6,12 +6,10 @@ spec fn spells(base: Base, digits: [Int], spelling: [Int], number: Int) -> Bool 
 
 proof fn writes_zero(base: Base, digits: [Int]) { claim can_write(base, digits, 0) }
 
-proof fn repeats_write_nothing_more(base: Base, digits: [Int], distinct: [Int]) {
+proof fn repeats_write_nothing_more(base: Base, digits: [Int], distinct: [Int], number: Int) {
   require every digit in digits { distinct.has(digit) }
   require every digit in distinct { digits.has(digit) }
-  claim every number: Int {
-    can_write(base, digits, number) == can_write(base, distinct, number)
-  }
+  claim can_write(base, digits, number) == can_write(base, distinct, number)
 }
 
 proof fn add_digit(base: Base, digits: [Int], number: Int, digit: Int) {
