@@ -115,7 +115,6 @@ fn factorial_columns(left: [i128], right: [i128], untidy_rows: Size) -> List<i12
     invariant if place <= untidy_rows { is_long_product(places, total, left, right[..place]) }
     invariant places.shifted_value(untidy_row, place)
       == places.value(left).abs() * places.weight(place)
-    invariant is_within(untidy_row, max_column)
     invariant is_within(total, if place <= untidy_rows { place * (1 << 81) } else { 1 << 98 })
 
     if place >= untidy_rows { total = tidied(total) }
@@ -141,7 +140,6 @@ fn raised(row: [i128], place: Size) -> List<i128> {
   claim is_within(result, max_column)
 
   lowest = row.first() else return []
-  proof products_are_within(row[1..], 1 << 49, place + 2, 1 << 57)
   var higher = scaled(row[1..], place + 2)
   add_row(edit higher, [lowest], 1)
   proof raising(row, higher, place)

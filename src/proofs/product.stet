@@ -19,11 +19,7 @@ proof fn zeros_below(digits: [Int], place: Int) {
 
   claim places.value(digits) == places.shifted_value(digits[place..], place)
 
-  if digits.size > place {
-    zeros_below(digits[..digits.size - 1], place)
-  } else {
-    places.leading_zeros(digits, 0)
-  }
+  if digits.size > place { zeros_below(digits[..digits.size - 1], place) }
 }
 
 // With zeros below it, a tidy factorial row is the one that row_digit speaks of.
@@ -39,6 +35,8 @@ proof fn row_is_plain(row: [Int], from: Int) {
   if row.size == 0 { return }
   whole = range_list(0, from).map(_ => 0) + row
   zeros_below(whole, from)
+
+  // Standard digits are greedy, and only one greedy list has their value.
   factorial.standard_is_greedy(whole)
   places.plain_is_unique(whole, 1)
 }
