@@ -4,6 +4,9 @@
 - **Should a digit set with spare digits be usable?** In base 2 with -1, 0 and 1, the number 1 is
   both `1` and `1(-1)`, and the spec doesn't say which would be standard. Such a set is refused,
   with the two digits that clash. If it also can't write some number, that number is reported.
+- **Is it worth minutes to name a number that such a set misses?** The spec asks for that number, so
+  `custom` searches for it first, which is slow with thousands of spare digits. It could refuse the
+  clash at once, and leave the search to `find_unwritable`.
 - **How is a negative number written in factorial or Fibonacci places?** Their digits alone can't
   write one, but every difference needs an answer. So it's the positive spelling with every digit
   negated, and is shown with one minus sign in front. A base and a digit set never get a sign.

@@ -46,16 +46,16 @@ demo/main.stet goes on to weigh with two pans and to number arrangements.
 
 `custom` fails with `:cannot_write(n)` for the nearest integer to zero that the digits miss, and
 `find_unwritable(base, digits)` finds that number without making a system. In a `partial` system,
-such as ordinary decimal, `can_write(n)` checks one number, and a call whose answer can't be written
-fails with `Unwritable { number }`. A set needn't have 0, but no two of its digits may differ by a
-multiple of the base.
+such as ordinary decimal, `can_write(n)` checks one `big.Integer`, and a call whose answer can't be
+written fails with `Unwritable { number }`. A set needn't have 0, but no two of its digits may
+differ by a multiple of the base.
 
 ## Numerals
 | Call | What it does |
 |-|-|
 | `system.from_int(n)`, `from_big(n)` | Spells an Int or a `big.Integer` |
 | `system.from_digits(list)`, `parse(text)` | Takes a standard spelling, and refuses any other |
-| `system.tidy(list)` | Carries digits of any size or sign into standard form, and returns a Working |
+| `system.tidy(list)` | Carries any Ints into standard form, and returns a Working |
 | `read_digits(text)` | Reads any digits, such as `1(-1)(25)`, into a list for `tidy` |
 | `a.add(b)`, `sub(b)`, `mul(b)`, `neg()` | Returns a Working in a's system. b may be in another |
 | `a.compare(b)`, `sign()` | Returns -1, 0 or 1 |
@@ -76,15 +76,23 @@ Fibonacci places each pair of 1s becomes a few places, as 5 × 8 is 34 + 5 + 1. 
 a's, it's first shared out over a's, each taking as much as fits from the top down.
 
 ## Sizes
-Tidying, adding, subtracting and comparing take time in proportion to the length, which is 0.1 s or
-less for a million digits. Multiplying and converting take its square: 10,000 digits multiply in
-about 0.1 s, or 1 s in factorial places. `to_int`, `to_big`, mixing different places in one sum, and
-reporting an `Unwritable` number all count as converting.
+Tidying, adding, subtracting, comparing and `to_int` take time in proportion to the length, which is
+0.25 s or less for a million digits. Multiplying takes the product of the two lengths: 10,000 digits
+by 10,000 take about 0.1 s, or 0.7 s in factorial places.
+
+Converting takes the square of the length, which is about a second at most for 10,000 digits, but 20 s
+for a million binary ones, and longer for larger digits. `to_big`, `from_big`, `can_write` and
+reporting an `Unwritable` number all convert. If a and b have different places, `add`, `sub` and
+`mul` convert b, and `compare` converts the smaller.
 
 A base is at most 2,147,483,647 either side of zero. A custom digit is at most a million either
 side, since checking a set visits every integer up to twice its largest digit. Pass `max_digit` to
-raise that as far as a base goes. The check also slows down with each spare digit, and takes seconds
-for 100,000 digits in base 10.
+raise that as far as a base goes, if you can spare the memory. For each million in the largest
+digit, the check takes 4 MB, and a `partial` system may take 50 MB to find a number unwritable.
+
+The check in `custom` and `find_unwritable` is slow for a set with many more digits than its base,
+since it tries each digit on each of those integers. In base 2, with digits as far out as a million,
+1,000 of them take 5 s and 10,000 take over a minute. `partial` refuses such a set at once.
 
 ## What's proved
 These hold for every system and every length:
@@ -112,11 +120,12 @@ Where the proofs stop:
 - A factorial product with more than 2^32 rows is tidied along the way, so that its columns fit.
   They're proved to be worth the product and to lead to the result, but aren't the plain sum of its
   rows.
-- `parse` is proved to take just the standard spellings among the digits that it reads. Reading them
-  from the text is only tested.
+- `parse` is proved to take just the text that `read_digits` reads as a standard spelling.
+  `read_digits` itself is only tested.
 - The proofs take the claims of Stet's `big` and standard libraries as given.
 
 These are only tested: what's printed, including the table and the messages, `==` on systems and
-numerals, and the default `max_digit`. A script runs the main operations on long numbers and prints
-their times, but sets no limit on them. The tests also compare the arithmetic with big integers,
-work out each record's columns from the operands, and make each recorded carry by hand.
+numerals, the default `max_digit`, and time. The main operations run on long numbers, and on a long
+one with a short one, under limits that are loose enough for a slow machine. The tests also compare
+the arithmetic with big integers, work out each record's columns from the operands, and make each
+recorded carry by hand.
