@@ -16,7 +16,10 @@ import ./src/gaps
 import ./src/notation
 import ./src/places { Base, Places, Whole, held, is_within, max_column }
 import ./src/product
+import ./src/search
 import ./src/sign { sign_of }
+import ./src/spare_set { SpareSet }
+import ./src/sparsest
 
 part src/proofs/bases
 
@@ -28,7 +31,7 @@ pub type System { kind: Kind }
 
 System is Equal
 
-type Kind = radix(DigitSet) | factorial | fibonacci
+type Kind = radix(DigitSet) | spare(SpareSet) | factorial | fibonacci
 
 // Why a base or a digit set was refused.
 pub type BadSystem =
@@ -52,7 +55,7 @@ BadSystem is Shown {
   }
 }
 
-// A number that the system has no spelling for. Only a System.partial has any.
+// A number that the system has no spelling for. Only a partial or partial_sparse one has any.
 pub data Unwritable { number: big.Integer }
 
 Unwritable is Shown {
@@ -72,6 +75,9 @@ pub type Unreadable = notation.Unreadable
 // Checking a digit set visits every integer up to twice its largest digit, and a carry may do so
 // before it repeats. Raise max_digit if you can spare the time and memory for that.
 pub const default_max_digit: i32 = 1_000_000
+
+// With spare digits, each place may have about as many carries to try as its digits span.
+pub const default_max_sparse_digit: i32 = 1_000
 
 // A base of -2 or less, with the digits from 0 up. System.negative(-2) is negabinary.
 pub fn System.negative(base: Int) -> System fails BadSystem {
@@ -152,6 +158,42 @@ pub fn System.partial(base: Int, digits: [Int], max_digit: i32 = default_max_dig
   System { kind: :radix(set) }
 }
 
+// As custom, but the set may have spare digits, as base 2 with -1, 0 and 1 does. A number's
+// standard spelling is then the one with the fewest nonzero digits, and README.md says how ties are
+// settled.
+pub fn System.sparse(base: Int, digits: [Int], max_digit: i32 = default_max_sparse_digit) -> System
+    fails BadSystem {
+  spec is_in_range = is_base(base) and are_small(digits, max_digit)
+  claim succeeds == (is_in_range and is_complete(base, digits))
+  claim if succeeds {
+    result.writes_everything() and result.is_made_of(base, digits)
+  }
+
+  claim if is_in_range and not is_complete(base, digits) { fails :cannot_write(_) }
+  claim if fails BadSystem(reason) { is_true_of(reason, base, digits, max_digit) }
+
+  if find_unwritable(base, digits, max_digit) is some(number) { fail :cannot_write(number) }
+  System.partial_sparse(base, digits, max_digit)
+}
+
+// As partial, but the set may have spare digits.
+pub fn System.partial_sparse(
+  base: Int,
+  digits: [Int],
+  max_digit: i32 = default_max_sparse_digit,
+) -> System fails BadSystem {
+  claim succeeds == (is_base(base) and are_small(digits, max_digit))
+  claim if succeeds { result.is_made_of(base, digits) }
+  claim if fails BadSystem(reason) { is_true_of(reason, base, digits, max_digit) }
+
+  (checked, listed) = (checked_base(base), checked_digits(digits, max_digit))
+  set = DigitSet.listed(checked, listed) catch Clash(_) {
+    return System { kind: :spare(SpareSet(checked, listed)) }
+  }
+
+  System { kind: :radix(set) }
+}
+
 // Returns the integer nearest zero that the digits can't write, or none if they write them all. Of
 // two that are as near, it's the positive one.
 pub fn find_unwritable(base: Int, digits: [Int], max_digit: i32 = default_max_digit) -> Int?
@@ -181,6 +223,7 @@ fn checked_digits(digits: [Int], max_digit: i32) -> List<i32> {
 fn System.places(self) -> Places {
   match @kind {
     :radix(set) => :powers(set.base)
+    :spare(set) => :powers(set.base)
     :factorial => :factorials
     :fibonacci => :fibonacci
   }
@@ -193,6 +236,7 @@ fn System.standard_digits(self, columns: [i128]) -> List<i128>? {
   claim if result is some(digits) { @value(digits) == @value(columns) and @is_standard(digits) }
 
   if @kind is :radix(set) { return set.tidy(columns) }
+  if @kind is :spare(set) { return search.tidy(set, columns) }
 
   sign = if sign_of(@places(), columns) < 0 { -1 } else { 1 }
   magnitude = scaled(columns, sign)
@@ -278,7 +322,7 @@ Numeral is Equal
 // The highest place comes first, and a digit outside 0 to 9 is in parentheses, as in 1(-1)0.
 Numeral is Shown {
   fn text(self) -> Text {
-    has_sign = @system.kind is not :radix(_) and @sign() < 0
+    has_sign = @system.places() is not :powers(_) and @sign() < 0
     if has_sign {
       "-{notation.write(@digits.map(digit => -digit))}"
     } else {
@@ -476,6 +520,7 @@ pub spec fn System.value(self, digits: [Int]) -> Int { @places().value(digits) }
 pub spec fn System.is_standard(self, digits: [Int]) -> Bool {
   match @kind {
     :radix(set) => set.is_standard(digits)
+    :spare(set) => sparsest.is_standard(set.base, set.digits, digits)
     :factorial => factorial.is_standard(digits) or factorial.is_standard(negated(digits))
     :fibonacci => fibonacci.is_standard(digits) or fibonacci.is_standard(negated(digits))
   }
@@ -483,7 +528,11 @@ pub spec fn System.is_standard(self, digits: [Int]) -> Bool {
 
 // Some list of the system's digits is worth the number.
 pub spec fn System.is_writable(self, number: Int) -> Bool {
-  if @kind is :radix(set) { set.can_write(number) } else { true }
+  match @kind {
+    :radix(set) => set.can_write(number)
+    :spare(set) => gaps.can_write(set.base, set.digits, number)
+    :factorial | :fibonacci => true
+  }
 }
 
 pub spec fn System.writes_everything(self) -> Bool {
@@ -499,9 +548,16 @@ pub spec fn System.is_run(self, base: Int, lowest: Int) -> Bool {
 
 // The system has this base, and just these digits.
 pub spec fn System.is_made_of(self, base: Int, digits: [Int]) -> Bool {
-  @kind is :radix(set)
-    and @has_base(base)
-    and every digit: Whole { set.has(digit.value) == digits.has(digit.value) }
+  @has_base(base) and every digit: Whole { @has_digit(digit.value) == digits.has(digit.value) }
+}
+
+// The system has a base, and this is one of its digits.
+pub spec fn System.has_digit(self, digit: Int) -> Bool {
+  match @kind {
+    :radix(set) => set.has(digit)
+    :spare(set) => set.digits.has(digit)
+    :factorial | :fibonacci => false
+  }
 }
 
 // Some list of these digits is worth the number in this base.

@@ -1,6 +1,7 @@
 // What the tests take each system to mean, written without any of the package's arithmetic.
 import bases { Numeral, System, Working }
 import big
+import ./sparsest_model { best_spelling }
 
 pub type Sample =
   | negabinary
@@ -12,6 +13,10 @@ pub type Sample =
   | fibonacci
   | far_digit
   | without_zero
+  | signed_binary
+  | signed_decimal
+  | spare_negative
+  | spare_without_zero
 
 pub fn Sample.system(self) -> System {
   match self {
@@ -24,6 +29,19 @@ pub fn Sample.system(self) -> System {
     :fibonacci => System.fibonacci()
     :far_digit => System.custom(3, [0, 1, -7])
     :without_zero => System.custom(-2, [1, 2])
+    :signed_binary | :spare_without_zero => System.sparse(2, @spare_digits())
+    :signed_decimal => System.sparse(10, @spare_digits())
+    :spare_negative => System.sparse(-2, @spare_digits())
+  }
+}
+
+// The whole set if it has spare digits, and otherwise nothing.
+fn Sample.spare_digits(self) -> List<Int> {
+  match self {
+    :signed_binary | :spare_negative => [-1, 0, 1]
+    :signed_decimal => List.filled_by(13, i => i - 6)
+    :spare_without_zero => [-5, -2, 2, 3]
+    else => []
   }
 }
 
@@ -33,7 +51,9 @@ pub fn Sample.weights(self, count: Int) -> List<big.Integer> {
   for place in 1..count {
     last = weights[place - 1]
     weights.push(match self {
-      :negabinary | :without_zero => last.mul_int(-2)
+      :negabinary | :without_zero | :spare_negative => last.mul_int(-2)
+      :signed_binary | :spare_without_zero => last.mul_int(2)
+      :signed_decimal => last.mul_int(10)
       :negadecimal => last.mul_int(-10)
       :huge_negative => last.mul_int(-2_147_483_647)
       :balanced_ternary | :far_digit => last.mul_int(3)
@@ -54,6 +74,11 @@ pub fn Sample.worth(self, digits: [Int]) -> big.Integer {
 }
 
 pub fn Sample.is_standard(self, digits: [Int]) -> Bool {
+  if not @spare_digits().is_empty() {
+    base = @weights(2)[1].to_int() else panic("a base is small")
+    return best_spelling(base, @spare_digits(), @worth(digits)) == digits
+  }
+
   is_negated = self is :factorial | :fibonacci and digits.any(digit => digit < 0)
   plain = digits.map(digit => if is_negated { -digit } else { digit })
   for place, digit in plain {
@@ -67,6 +92,7 @@ pub fn Sample.is_standard(self, digits: [Int]) -> Bool {
       :fibonacci => digit == 0 or (digit == 1 and plain.get(place + 1) != 1)
       :far_digit => digit is 0 | 1 | -7
       :without_zero => digit is 1 | 2 and not @worth(plain[place..]).is_zero()
+      else => panic("its set has spare digits")
     }
 
     if not is_allowed { return false }
