@@ -13,6 +13,7 @@ import ./src/digit_set { Clash, DigitSet, is_clash }
 import ./src/factorial
 import ./src/fibonacci
 import ./src/gaps
+import ./src/non_adjacent { Width, max_width }
 import ./src/notation
 import ./src/places { Base, Places, Whole, held, is_within, max_column }
 import ./src/product
@@ -31,9 +32,9 @@ pub type System { kind: Kind }
 
 System is Equal
 
-type Kind = radix(DigitSet) | spare(SpareSet) | factorial | fibonacci
+type Kind = radix(DigitSet) | spare(SpareSet) | non_adjacent(Width) | factorial | fibonacci
 
-// Why a base or a digit set was refused.
+// Why a base, a digit set or a width was refused.
 pub type BadSystem =
   | base_out_of_range(Int)
   | base_not_negative(Int)
@@ -41,6 +42,7 @@ pub type BadSystem =
   | digit_too_large(Int)
   | cannot_write(Int)
   | same_remainder(Int, Int)
+  | width_out_of_range(Int)
 
 BadSystem is Shown {
   fn text(self) -> Text {
@@ -51,6 +53,7 @@ BadSystem is Shown {
       :digit_too_large(digit) => "the digit {digit} is further from zero than max_digit"
       :cannot_write(number) => "these digits can't write {number}"
       :same_remainder(a, b) => "the digits {a} and {b} differ by a multiple of the base"
+      :width_out_of_range(width) => "width {width} isn't from 2 to {max_width}"
     }
   }
 }
@@ -108,6 +111,16 @@ pub fn System.balanced(base: Int) -> System fails BadSystem {
   set = DigitSet.run(checked, i32(-(base.abs() / 2)))
   proof set.writes_everything(-(base.abs() / 2))
   System { kind: :radix(set) }
+}
+
+// Base 2 with 0 and every odd digit nearer zero than 2^(width - 1), for a width from 2 to 8. Any
+// width places in a row have at most one nonzero digit.
+pub fn System.non_adjacent(width: Int) -> System fails BadSystem {
+  claim succeeds == (2 <= width <= 8)
+  claim if succeeds { result.writes_everything() and result.is_non_adjacent(width) }
+  claim if fails BadSystem(reason) { reason == :width_out_of_range(width) }
+
+  System { kind: :non_adjacent(Width.of(width) else fail :width_out_of_range(width)) }
 }
 
 // Places worth 1, 2, 6, 24, … that hold up to 1, 2, 3, 4, … A negative number's digits are negated.
@@ -224,6 +237,7 @@ fn System.places(self) -> Places {
   match @kind {
     :radix(set) => :powers(set.base)
     :spare(set) => :powers(set.base)
+    :non_adjacent(_) => :powers(2)
     :factorial => :factorials
     :fibonacci => :fibonacci
   }
@@ -237,6 +251,7 @@ fn System.standard_digits(self, columns: [i128]) -> List<i128>? {
 
   if @kind is :radix(set) { return set.tidy(columns) }
   if @kind is :spare(set) { return search.tidy(set, columns) }
+  if @kind is :non_adjacent(width) { return non_adjacent.tidy(width, columns) }
 
   sign = if sign_of(@places(), columns) < 0 { -1 } else { 1 }
   magnitude = scaled(columns, sign)
@@ -521,6 +536,7 @@ pub spec fn System.is_standard(self, digits: [Int]) -> Bool {
   match @kind {
     :radix(set) => set.is_standard(digits)
     :spare(set) => sparsest.is_standard(set.base, set.digits, digits)
+    :non_adjacent(width) => sparsest.is_standard(2, non_adjacent.digit_set(width), digits)
     :factorial => factorial.is_standard(digits) or factorial.is_standard(negated(digits))
     :fibonacci => fibonacci.is_standard(digits) or fibonacci.is_standard(negated(digits))
   }
@@ -531,7 +547,7 @@ pub spec fn System.is_writable(self, number: Int) -> Bool {
   match @kind {
     :radix(set) => set.can_write(number)
     :spare(set) => gaps.can_write(set.base, set.digits, number)
-    :factorial | :fibonacci => true
+    :non_adjacent(_) | :factorial | :fibonacci => true
   }
 }
 
@@ -546,6 +562,11 @@ pub spec fn System.is_run(self, base: Int, lowest: Int) -> Bool {
   @kind is :radix(set) and @has_base(base) and set.is_run(lowest)
 }
 
+// The system has base 2, with 0 and every odd digit nearer zero than 2^(width - 1).
+pub spec fn System.is_non_adjacent(self, width: Int) -> Bool {
+  @kind is :non_adjacent(own) and own == width
+}
+
 // The system has this base, and just these digits.
 pub spec fn System.is_made_of(self, base: Int, digits: [Int]) -> Bool {
   @has_base(base) and every digit: Whole { @has_digit(digit.value) == digits.has(digit.value) }
@@ -556,6 +577,7 @@ pub spec fn System.has_digit(self, digit: Int) -> Bool {
   match @kind {
     :radix(set) => set.has(digit)
     :spare(set) => set.digits.has(digit)
+    :non_adjacent(width) => non_adjacent.is_digit(width, digit)
     :factorial | :fibonacci => false
   }
 }
@@ -592,7 +614,7 @@ pub spec fn any_clash(base: Int, digits: [Int]) -> Bool {
 pub spec fn is_true_of(reason: BadSystem, base: Int, digits: [Int], max_digit: Int) -> Bool {
   match reason {
     :base_out_of_range(named) => named == base and not is_base(base)
-    :base_not_negative(_) | :base_not_odd(_) => false
+    :base_not_negative(_) | :base_not_odd(_) | :width_out_of_range(_) => false
     :digit_too_large(digit) => digits.has(digit) and digit.abs() > max_digit
     :cannot_write(number) => is_base(base) and is_first_gap(base, digits, number)
     :same_remainder(a, b) => digits.has(a) and digits.has(b) and is_clash(base, a, b)

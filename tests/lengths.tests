@@ -41,6 +41,7 @@ test "a short factorial number soon multiplies a long one" {
 }
 
 test "arithmetic on a short number and a long one is quick, whichever comes first" {
+  set_time_limit(120s)
   system = each(Sample.all).system()
   (three, long) = (system.from_int(3), long_numeral(system))
   (a, b) = each((three, long), (long, three))

@@ -17,6 +17,7 @@ pub type Sample =
   | signed_decimal
   | spare_negative
   | spare_without_zero
+  | non_adjacent
 
 pub fn Sample.system(self) -> System {
   match self {
@@ -32,6 +33,7 @@ pub fn Sample.system(self) -> System {
     :signed_binary | :spare_without_zero => System.sparse(2, @spare_digits())
     :signed_decimal => System.sparse(10, @spare_digits())
     :spare_negative => System.sparse(-2, @spare_digits())
+    :non_adjacent => System.non_adjacent(3)
   }
 }
 
@@ -41,6 +43,7 @@ fn Sample.spare_digits(self) -> List<Int> {
     :signed_binary | :spare_negative => [-1, 0, 1]
     :signed_decimal => List.filled_by(13, i => i - 6)
     :spare_without_zero => [-5, -2, 2, 3]
+    :non_adjacent => [-3, -1, 0, 1, 3]
     else => []
   }
 }
@@ -52,7 +55,7 @@ pub fn Sample.weights(self, count: Int) -> List<big.Integer> {
     last = weights[place - 1]
     weights.push(match self {
       :negabinary | :without_zero | :spare_negative => last.mul_int(-2)
-      :signed_binary | :spare_without_zero => last.mul_int(2)
+      :signed_binary | :spare_without_zero | :non_adjacent => last.mul_int(2)
       :signed_decimal => last.mul_int(10)
       :negadecimal => last.mul_int(-10)
       :huge_negative => last.mul_int(-2_147_483_647)

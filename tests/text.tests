@@ -87,6 +87,7 @@ test "each refusal's message names what was wrong" {
   expect "{BadSystem.cannot_write(-2)}" == "these digits can't write -2"
   expect "{BadSystem.same_remainder(-1, 1)}"
     == "the digits -1 and 1 differ by a multiple of the base"
+  expect "{BadSystem.width_out_of_range(9)}" == "width 9 isn't from 2 to 8"
   expect "{NotStandard {}}" == "these digits aren't in the system's standard form"
   expect "{Unreadable { offset: 3 }}" == "expected a digit, such as 7 or (-12), at byte 3"
 
