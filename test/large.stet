@@ -8,12 +8,16 @@ const quadratic_size = 10_000
 // Each operation takes under a second. This leaves room for a slow, busy machine.
 const time_limit = 20s
 
-fn timed<T: Owned, E>(what: Str, work: fn() -> T fails E) -> T fails E {
+// What's promised for tidying or adding a million digits in the best-known sets with spare digits.
+const promised_limit = 5s
+
+fn timed<T: Owned, E>(what: Str, work: fn() -> T fails E, limit: Duration = time_limit) -> T
+    fails E {
   start = Clock.monotonic()
   answer = work()
   elapsed = Clock.monotonic() - start
   Console.print("  {what}: {elapsed.ms()} ms")
-  if elapsed > time_limit { panic("{what} took too long") }
+  if elapsed > limit { panic("{what} took too long") }
   answer
 }
 
@@ -26,11 +30,11 @@ fn random_digits(size: Size, seed: u64) -> List<Int> {
   List.filled_by(size, place => rng.below(2 * place + 3) - place - 1)
 }
 
-fn run_linear(system: System) {
+fn run_linear(system: System, limit: Duration) {
   raw = random_digits(linear_size, 1)
-  a = timed("tidy {linear_size} digits", () => system.tidy(raw).result)
+  a = timed("tidy {linear_size} digits", () => system.tidy(raw).result, limit)
   b = system.tidy(random_digits(linear_size, 2)).result
-  sum = timed("add", () => a.add(b).result)
+  sum = timed("add", () => a.add(b).result, limit)
   check(timed("sub", () => sum.sub(b).result) == a, "difference")
 
   // Taking 1 from a lone top digit borrows through every place.
@@ -50,6 +54,29 @@ fn run_quadratic(system: System) {
   check(back == a, "conversion")
 }
 
+fn from_to(low: Int, high: Int) -> List<Int> { List.filled_by(high - low + 1, i => low + i) }
+
+fn run_spare_digits() {
+  var systems: List<(Text, System)> = [
+    ("base 2 with -1, 0 and 1", System.sparse(2, from_to(-1, 1))),
+    ("base 10 with -6 to 6", System.sparse(10, from_to(-6, 6))),
+  ]
+
+  for width in 2..=8 { systems.push(("width {width}", System.non_adjacent(width))) }
+  for (name, system) in systems {
+    Console.print(name)
+    run_linear(system, promised_limit)
+    run_quadratic(system)
+  }
+
+  Console.print("the most spare digits")
+  fullest = timed("check", () => System.sparse(2, from_to(-1000, 1000)))
+  check(timed("spell", () => fullest.from_int(-123_456_789)).to_int() == -123_456_789, "spelling")
+
+  unsigned = System.partial_sparse(2, from_to(0, 1000))
+  check(timed("dead end", () => unsigned.from_int(-1).to_int() catch _ { none }) is none, "end")
+}
+
 fn main() {
   systems = [
     ("base -2", System.negative(-2)),
@@ -61,9 +88,11 @@ fn main() {
 
   for (name, system) in systems {
     Console.print(name)
-    run_linear(system)
+    run_linear(system, time_limit)
     run_quadratic(system)
   }
+
+  run_spare_digits()
 
   Console.print("the largest digits")
   check(timed("gap", () => find_unwritable(2, [0, -999_983, 1_000_000])) == 999_983, "gap")
