@@ -4,8 +4,10 @@
 // next width - 1 places, and no other choice does better.
 
 import ./columns { drop_leading_zeros }
-import ./places { Places, held, is_within, max_column }
-import ./sparsest
+import ./places { Places, Spelling, Whole, held, is_within, lowest_digit, max_column }
+import ./sparsest { above, has_same_zeros, nonzeros, wins_on_zeros }
+
+part proofs/non_adjacent
 
 pub const max_width = 8
 
@@ -22,7 +24,7 @@ pub spec fn digit_set(width: Width) -> [Int] {
 // Any width places in a row have at most one nonzero digit.
 pub spec fn is_spaced(width: Int, digits: [Int]) -> Bool {
   every place, digit in digits {
-    digit == 0 or every above in place + 1..place + width { held(digits, above) == 0 }
+    digit == 0 or every higher in place + 1..place + width { held(digits, higher) == 0 }
   }
 }
 
@@ -33,6 +35,10 @@ pub fn tidy(width: Width, columns: [i128]) -> List<i128> {
 
   var digits = List<i128>(), carry: i128 = 0
   while digits.size < columns.size or carry != 0 {
+    invariant leads(width, value(columns), digits, carry + above(2, columns, digits.size))
+    invariant -2 * max_column <= carry <= 2 * max_column
+    decreases (max(columns.size - digits.size, 0), carry.abs())
+
     total = carry + (columns.get(digits.size) else 0)
     digit = if total % 2 == 0 {
       0
@@ -40,25 +46,55 @@ pub fn tidy(width: Width, columns: [i128]) -> List<i128> {
       odd_digit(width, carry + low_bits(columns, digits.size))
     }
 
+    spec rest = carry + above(2, columns, digits.size)
+    proof sparsest.above_splits(2, columns, digits.size)
+    prove digit == last_digit(width, rest)
+    prove rest_of(width, rest) == (total - digit) / 2 + above(2, columns, digits.size + 1)
     digits.push(digit)
     carry = (total - digit) / 2
   }
 
+  spec untrimmed = digits
   drop_leading_zeros(edit digits)
+  proof leads_to_form(width, value(columns), untrimmed, digits)
+  proof form_is_standard(width, value(columns))
   digits
 }
 
 // The digit that differs from an odd number by a multiple of 2^width.
 fn odd_digit(width: Width, number: i128) -> i128 {
+  proved require -4 * max_column <= number <= 4 * max_column
+  claim every same: Whole {
+    if same.value % 2 != 0 and (number - same.value) % 256 == 0 {
+      result == last_digit(width, same.value)
+    }
+  } by {
+    low_bits_decide(width, number, same.value)
+  }
+
   half = 1 << (width - 1)
   (number + half).floor_mod(2 * half) - half
 }
 
 // The lowest max_width bits of what the columns from this place upward are worth.
 fn low_bits(columns: [i128], from: Size) -> i128 {
+  proved require is_within(columns, max_column)
+  claim 0 <= result < 256, (above(2, columns, from) - result) % 256 == 0
+
   var bits: i128 = 0
   for place in reverse from..from + max_width {
+    invariant 0 <= bits < 256
+    invariant (above(2, columns, place) - bits) % (1 << (from + max_width - place)) == 0
+
+    proof sparsest.above_splits(2, columns, place)
+    spec before = bits
     bits = (2 * bits + (columns.get(place) else 0)).floor_mod(1 << max_width)
+    proof one_more_bit(
+      above(2, columns, place + 1),
+      before,
+      held(columns, place),
+      from + max_width - place,
+    )
   }
 
   bits

@@ -6,10 +6,12 @@
 
 import ./columns { drop_leading_zeros, largest }
 import ./gaps
-import ./places { Places, is_within, max_column }
+import ./places { Base, Places, Spelling, held, is_within, max_column }
 import ./sign { fold_top }
 import ./spare_set { SpareSet }
-import ./sparsest
+import ./sparsest { above, is_ahead, is_nearer, is_tight, nonzeros, padded, zero_key }
+
+part proofs/search
 
 // Returns the standard digits, or none if no choice of digits is worth what the columns are.
 pub fn tidy(set: SpareSet, columns: [i128]) -> List<i128>? {
@@ -22,24 +24,38 @@ pub fn tidy(set: SpareSet, columns: [i128]) -> List<i128>? {
   }
 
   // The top is folded until no carry from below could cancel it, so that no spelling ends under it.
-  top = fold_top(:powers(set.base), columns, largest(columns) + (1 << 31))
+  bound = largest(columns) + (1 << 31)
+  top = fold_top(:powers(set.base), columns, bound)
+  proof none_ends_under(set, columns[..top.place], top.amount, bound)
   search = Search { set, columns: columns[..top.place] + [top.amount] }
 
-  var digits = (try search.best_path()).trail.to_list()
+  best = try search.best_path()
+  var digits = best.trail.to_list()
   drop_leading_zeros(edit digits)
+  proof search.best_is_standard(best.digits(), digits)
   digits
 }
 
 type Search { set: SpareSet, columns: List<i128> }
+  claim @columns.size > 0, is_within(@columns, 4 * max_column)
+  claim all_reach_top(@set, @columns)
 
 // The best path that leaves each carry. They all cover the same places.
 type Paths = Map<i128, Path>
 
 // Returns the best path that uses up the columns and leaves no carry. It may have leading zeros.
 fn Search.best_path(self) -> Path? {
+  claim if result is some(path) {
+    @is_best(path.digits())
+  } else {
+    not gaps.can_write(@set.base, @set.digits, @number())
+  }
+
   var paths = Paths(), place = 0
   paths[0] = Path { nonzeros: 0, zero_rank: 0, trail: :start }
   while place < @columns.size {
+    invariant 0 <= place <= @columns.size, @is_frontier(paths, place)
+
     paths = @extended(paths, place)
     place += 1
   }
@@ -48,88 +64,177 @@ fn Search.best_path(self) -> Path? {
   // carries, no later one will.
   var seen = Set<i128>()
   while not paths.has(0) {
-    if paths.all((carry, _) => seen.has(carry)) { return none }
-    for carry, _ in paths { seen.add(carry) }
+    invariant @columns.size <= place <= @columns.size + seen.size, @is_frontier(paths, place)
+    invariant @has_followed(seen, paths)
+    decreases 2 * max_carry + 1 - seen.size
+
+    proof pigeonhole_in_range(seen.keys(), carry => carry, -max_carry, max_carry + 1)
+    if paths.all((carry, _) => seen.has(carry)) {
+      proof @circle_never_ends(seen, paths, place)
+      return none
+    }
+
+    spec (was_seen, were) = (seen, paths)
+    add_carries(edit seen, paths)
     paths = @extended(paths, place)
+    proof @follows_on(was_seen, were, seen, paths, place)
     place += 1
   }
 
   // The first path to end may not be the best. One that's still going needs another nonzero digit,
   // so it's in the running as long as it has fewer.
+  spec first = place
   while paths.any((_, path) => path.nonzeros < paths[0].nonzeros) {
+    invariant @columns.size <= place, @is_frontier(paths, place)
+    invariant paths.get(0) is some(ended) and ended.nonzeros <= first
+    decreases @columns.size + 124 * first - place
+
+    proof @lighter_path_is_short(paths, place, first)
+    spec were = paths
     paths = @extended(paths, place)
+    proof @ended_path_waits(were, paths, place)
     place += 1
   }
 
+  proof @lightest_is_best(paths, place)
   paths[0]
+}
+
+fn add_carries(edit seen: Set<i128>, paths: Paths) {
+  claim every carry: i128 {
+    seen.has(carry) == ((old seen).has(carry) or paths.has(carry))
+  }
+
+  claim if any carry, _ in paths { not (old seen).has(carry) } { seen.size > (old seen).size }
+
+  for carry, _ in paths { seen.add(carry) }
 }
 
 // Gives each path each digit that it could have in this place, and keeps the best for each carry.
 fn Search.extended(self, paths: Paths, place: Int) -> Paths {
-  column = @columns.get(place) else 0
+  proved require 0 <= place < Int.max_value(), @is_frontier(paths, place)
+  claim @is_frontier(result, place + 1)
+
   var next = Paths()
   for carry, path in paths {
-    total = column + carry
-    lower = Frozen.of(path.trail)
-    for digit in @choices(place, total) {
-      is_nonzero = if digit == 0 { 0 } else { 1 }
-      longer = Path {
-        nonzeros: path.nonzeros + is_nonzero,
-        zero_rank: 2 * path.zero_rank + is_nonzero,
-        trail: :digit(digit, lower),
-      }
-
-      keep_better(edit next, (total - digit) / @set.base, longer)
+    invariant @grows_from(next, paths, place)
+    invariant every done, earlier in paths {
+      _rest.has(done) or @has_offered(next, place, done, earlier)
     }
+
+    @offer_digits(edit next, place, carry, path)
   }
 
+  proof @grown_is_frontier(paths, next, place)
+  spec grown = next
   renumber(edit next)
+  proof @same_digits_suffice(grown, next, place + 1)
   next
+}
+
+fn Search.offer_digits(self, edit next: Paths, place: Int, carry: i128, path: Path) {
+  proved require 0 <= place, path.nonzeros < Int.max_value(), path.zero_rank <= max_rank
+  proved require -max_carry <= carry <= max_carry
+  claim improves_on(next, old next), @has_offered(next, place, carry, path)
+  claim every after, longer in next {
+    identical((old next).get(after), longer) or @is_step(place, carry, path, after, longer)
+  }
+
+  total = carry + (@columns.get(place) else 0)
+  lower = Frozen.of(path.trail)
+  for at, digit in @choices(place, total) {
+    invariant improves_on(next, old next)
+    invariant every tried in @choices(place, total)[..at] {
+      every after: i128 {
+        if tried + @set.base * after == total { is_matched(next, after, path.score_with(tried)) }
+      }
+    }
+
+    invariant every after, longer in next {
+      identical((old next).get(after), longer) or @is_step(place, carry, path, after, longer)
+    }
+
+    is_nonzero = if digit == 0 { 0 } else { 1 }
+    longer = Path {
+      nonzeros: path.nonzeros + is_nonzero,
+      zero_rank: 2 * path.zero_rank + is_nonzero,
+      trail: :digit(digit, lower),
+    }
+
+    keep_better(edit next, (total - digit) / @set.base, longer)
+  }
 }
 
 // A path that has ended waits for the others with leading zeros, even in a set without 0.
 fn Search.choices(self, place: Int, total: i128) -> [i32] {
+  claim every digit in result {
+    @allows(place, total, digit) and (total - digit) % @set.base == 0
+  }
+
+  claim every digit: i32 {
+    if @allows(place, total, digit) and (total - digit) % @set.base == 0 { result.has(digit) }
+  }
+
   if place >= @columns.size - 1 and total == 0 { padding } else { @set.choices(total) }
 }
 
 const padding: List<i32> = [0]
 
 fn keep_better(edit paths: Paths, carry: i128, take path: Path) {
+  claim improves_on(paths, old paths), is_matched(paths, carry, (old path).score())
+  claim every other, kept in paths {
+    identical((old paths).get(other), kept) or (other == carry and identical(kept, old path))
+  }
+
   if paths.get(carry) is some(kept) and not path.is_ahead_of(kept) { return }
   paths[carry] = path
 }
 
 // Each place doubles the ranks. This makes them small again, and keeps their order.
 fn renumber(edit paths: Paths) {
+  proved require is_ranked(paths)
+  claim is_ranked(paths), has_same_digits(paths, old paths)
+  claim every _, path in paths { path.zero_rank <= max_rank }
+
   ranks = paths.map((_, path) => path.zero_rank).sorted()
-  for _, edit path in paths {
-    path.zero_rank = ranks.partition_point(rank => rank < path.zero_rank)
-  }
+  for _, edit path in paths { path.zero_rank = position(ranks, path.zero_rank) }
+
+  proof positions_keep_order(ranks)
 }
+
+fn position(ranks: [Int], rank: Int) -> Size { ranks.partition_point(other => other < rank) }
 
 // A choice of digits for the lowest places. Of two paths, the one with the smaller zero_rank has a
 // 0 in the lowest place where just one does.
 type Path { nonzeros: Int, zero_rank: Int, trail: Trail }
+  claim @nonzeros == nonzeros(@trail.digits()), 0 <= @zero_rank <= 2 * max_rank + 1
 
 // Two paths that leave the same carry have different top digits, so lower ones never decide.
 fn Path.is_ahead_of(self, other: Path) -> Bool {
+  claim result == (@score() < other.score())
+
   if @nonzeros != other.nonzeros { return @nonzeros < other.nonzeros }
   if @zero_rank != other.zero_rank { return @zero_rank < other.zero_rank }
 
-  (own, others) = (@trail.top(), other.trail.top())
+  (own, others) = (Int(@trail.top()), Int(other.trail.top()))
   if own.abs() != others.abs() { own.abs() < others.abs() } else { own > others }
 }
 
 // A digit on top of lower ones. Paths share those, and so only take memory where they differ.
 type Trail = start | digit(i32, Frozen<Trail>)
 
-fn Trail.top(self) -> Int {
+fn Trail.top(self) -> i32 {
   if self is :digit(digit, _) { digit } else { 0 }
 }
 
 fn Trail.to_list(self) -> List<i128> {
+  claim result == @digits()
+
   var digits = List<i128>(), rest = self
   while rest is :digit(digit, lower) {
+    invariant rest.digits() + digits.reversed() == @digits()
+    decreases rest.digits().size
+
     digits.push(digit)
     rest = lower.value
   }

@@ -1,5 +1,3 @@
-import ./places { Base }
-
 fn spelled(base: Base, digits: [i32], number: Int) -> List<i128>? {
   tidy(SpareSet(base, digits), [number])
 }

@@ -1,6 +1,8 @@
 // Which of a number's spellings is the standard one, where a base and its digits allow several.
 
-import ./places { Base, Places, Spelling, held }
+import ./places { Base, Places, Spelling, held, lowest_digit }
+
+part proofs/sparsest
 
 // It beats every other spelling of its number in this set.
 pub spec fn is_standard(base: Base, set: [Int], digits: [Int]) -> Bool {

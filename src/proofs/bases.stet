@@ -20,7 +20,7 @@ spec fn System.is_plain(self, digits: [Int]) -> Bool {
 }
 
 proof fn System.signed_is_unique(self, a: [Int], b: [Int]) {
-  require @kind is not :radix(_), @is_standard(a), @is_standard(b), @value(a) == @value(b)
+  require @kind is :factorial | :fibonacci, @is_standard(a), @is_standard(b), @value(a) == @value(b)
   claim a == b
 
   plain_a = if @is_plain(a) { a } else { negated(a) }
@@ -30,6 +30,29 @@ proof fn System.signed_is_unique(self, a: [Int], b: [Int]) {
   @plain_is_greedy(plain_a)
   @plain_is_greedy(plain_b)
   @places().greedy_is_unique(plain_a, plain_b)
+}
+
+proof fn System.standard_is_lightest(self, digits: [Int], other: [Int]) {
+  require @places() is :powers(_), @is_standard(digits), @value(other) == @value(digits)
+  require every digit in other { @has_digit(digit) }
+  claim every digit in digits { @has_digit(digit) }
+  claim sparsest.nonzeros(digits) <= sparsest.nonzeros(other)
+  claim other == digits or other.last() == 0 or sparsest.beats(digits, other)
+
+  match @kind {
+    // Without spare digits, any other spelling is the standard one under digits that are worth 0.
+    :radix(set) => {
+      sparsest.tightening_only_helps(set.base, other)
+      set.standard_is_unique(digits, sparsest.tightened(set.base, other))
+    }
+    :spare(set) => sparsest.standard_is_lightest(set.base, set.digits, digits, other)
+    :non_adjacent(width) => {
+      non_adjacent.set_spells(width, digits)
+      non_adjacent.set_spells(width, other)
+      sparsest.standard_is_lightest(2, non_adjacent.digit_set(width), digits, other)
+    }
+    :factorial | :fibonacci => {}
+  }
 }
 
 proof fn trims_to(digits: [Int], kept: [Int]) {
