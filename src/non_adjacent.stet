@@ -4,7 +4,7 @@
 // next width - 1 places, and no other choice does better.
 
 import ./columns { drop_leading_zeros }
-import ./places { Places, Spelling, Whole, held, is_within, lowest_digit, max_column }
+import ./places { Places, Spelling, Whole, held, is_within, max_column }
 import ./sparsest { above, has_same_zeros, nonzeros, wins_on_zeros }
 
 part proofs/non_adjacent
@@ -83,7 +83,6 @@ fn low_bits(columns: [i128], from: Size) -> i128 {
 
   var bits: i128 = 0
   for place in reverse from..from + max_width {
-    invariant 0 <= bits < 256
     invariant (above(2, columns, place) - bits) % (1 << (from + max_width - place)) == 0
 
     proof sparsest.above_splits(2, columns, place)

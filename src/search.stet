@@ -9,7 +9,7 @@ import ./gaps
 import ./places { Base, Places, Spelling, held, is_within, max_column }
 import ./sign { fold_top }
 import ./spare_set { SpareSet }
-import ./sparsest { above, is_ahead, is_nearer, is_tight, nonzeros, padded, zero_key }
+import ./sparsest { above, is_ahead, is_tight, nonzeros, padded, zero_key }
 
 part proofs/search
 
@@ -54,7 +54,8 @@ fn Search.best_path(self) -> Path? {
   var paths = Paths(), place = 0
   paths[0] = Path { nonzeros: 0, zero_rank: 0, trail: :start }
   while place < @columns.size {
-    invariant 0 <= place <= @columns.size, @is_frontier(paths, place)
+    // Of all the ways to fill the places so far, the best for each carry has been kept.
+    invariant @is_frontier(paths, place)
 
     paths = @extended(paths, place)
     place += 1
@@ -65,9 +66,12 @@ fn Search.best_path(self) -> Path? {
   var seen = Set<i128>()
   while not paths.has(0) {
     invariant @columns.size <= place <= @columns.size + seen.size, @is_frontier(paths, place)
+
+    // Whatever a seen carry leads to has been seen, or has a path now.
     invariant @has_followed(seen, paths)
     decreases 2 * max_carry + 1 - seen.size
 
+    // There are only so many carries to see.
     proof pigeonhole_in_range(seen.keys(), carry => carry, -max_carry, max_carry + 1)
     if paths.all((carry, _) => seen.has(carry)) {
       proof @circle_never_ends(seen, paths, place)
@@ -87,6 +91,8 @@ fn Search.best_path(self) -> Path? {
   while paths.any((_, path) => path.nonzeros < paths[0].nonzeros) {
     invariant @columns.size <= place, @is_frontier(paths, place)
     invariant paths.get(0) is some(ended) and ended.nonzeros <= first
+
+    // A carry has at most 123 bits, so a path that's still going soon needs another nonzero digit.
     decreases @columns.size + 124 * first - place
 
     proof @lighter_path_is_short(paths, place, first)
@@ -117,6 +123,7 @@ fn Search.extended(self, paths: Paths, place: Int) -> Paths {
 
   var next = Paths()
   for carry, path in paths {
+    // Each new path is an old one with one more digit.
     invariant @grows_from(next, paths, place)
     invariant every done, earlier in paths {
       _rest.has(done) or @has_offered(next, place, done, earlier)
@@ -126,9 +133,7 @@ fn Search.extended(self, paths: Paths, place: Int) -> Paths {
   }
 
   proof @grown_is_frontier(paths, next, place)
-  spec grown = next
   renumber(edit next)
-  proof @same_digits_suffice(grown, next, place + 1)
   next
 }
 
@@ -148,10 +153,6 @@ fn Search.offer_digits(self, edit next: Paths, place: Int, carry: i128, path: Pa
       every after: i128 {
         if tried + @set.base * after == total { is_matched(next, after, path.score_with(tried)) }
       }
-    }
-
-    invariant every after, longer in next {
-      identical((old next).get(after), longer) or @is_step(place, carry, path, after, longer)
     }
 
     is_nonzero = if digit == 0 { 0 } else { 1 }

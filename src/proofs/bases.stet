@@ -48,7 +48,6 @@ proof fn System.standard_is_lightest(self, digits: [Int], other: [Int]) {
     :spare(set) => sparsest.standard_is_lightest(set.base, set.digits, digits, other)
     :non_adjacent(width) => {
       non_adjacent.set_spells(width, digits)
-      non_adjacent.set_spells(width, other)
       sparsest.standard_is_lightest(2, non_adjacent.digit_set(width), digits, other)
     }
     :factorial | :fibonacci => {}

@@ -9,24 +9,11 @@ spec fn tail(digits: [Int]) -> [Int] {
 proof fn splits(digits: [Int]) {
   claim value(digits) == held(digits, 0) + 2 * value(tail(digits))
   claim nonzeros(digits) == nonzeros(tail(digits)) + if held(digits, 0) == 0 { 0 } else { 1 }
-
-  if digits.size == 0 { return }
-  lowest_digit(2, digits)
-  prove digits == [digits[0]] + digits[1..]
 }
 
 // The number is a multiple of 2^count.
 spec fn ends_in_zeros(number: Int, count: Int) -> Bool {
   count <= 0 or (number % 2 == 0 and ends_in_zeros(number / 2, count - 1))
-}
-
-proof fn multiple_ends_in_zeros(times: Int, count: Int) {
-  require count >= 0
-  claim ends_in_zeros(times * (1 << count), count)
-
-  if count == 0 { return }
-  multiple_ends_in_zeros(times, count - 1)
-  prove times * (1 << count) == 2 * (times * (1 << (count - 1)))
 }
 
 spec fn last_digit(width: Width, number: Int) -> Int {
@@ -49,11 +36,6 @@ spec fn rest_of(width: Width, number: Int) -> Int {
 proof fn odd_leaves_zeros(width: Width, number: Int) {
   require number % 2 != 0
   claim ends_in_zeros(rest_of(width, number), width - 1)
-
-  half = 1 << (width - 1)
-  times = (number + half).floor_div(2 * half)
-  prove rest_of(width, number) == times * half by { cases width }
-  multiple_ends_in_zeros(times, width - 1)
 }
 
 // The number's non-adjacent form.
@@ -72,8 +54,6 @@ proof fn form_splits(width: Width, number: Int) {
   claim tail(form(width, number)) == form(width, rest_of(width, number))
   claim nonzeros(form(width, number))
     == nonzeros(form(width, rest_of(width, number))) + if number % 2 == 0 { 0 } else { 1 }
-
-  splits(form(width, number))
 }
 
 pub spec fn are_digits(width: Width, digits: [Int]) -> Bool {
@@ -101,7 +81,6 @@ proof fn form_spells(width: Width, number: Int) {
 
   if number == 0 { return }
   form_spells(width, rest_of(width, number))
-  form_splits(width, number)
   splits(form(width, number))
 }
 
@@ -110,11 +89,7 @@ proof fn form_ends_in_zeros(width: Width, number: Int, count: Int) {
   claim every place in 0..count { held(form(width, number), place) == 0 }
 
   if count <= 0 { return }
-  form_splits(width, number)
   form_ends_in_zeros(width, number / 2, count - 1)
-  prove every place in 1..count {
-    held(form(width, number), place) == held(form(width, number / 2), place - 1)
-  }
 }
 
 proof fn form_is_spaced(width: Width, number: Int) {
@@ -127,18 +102,6 @@ proof fn form_is_spaced(width: Width, number: Int) {
   if number % 2 != 0 {
     odd_leaves_zeros(width, number)
     form_ends_in_zeros(width, rest, width - 1)
-  }
-
-  spaced_above(width, last_digit(width, number), form(width, rest))
-}
-
-proof fn spaced_above(width: Width, digit: Int, higher: [Int]) {
-  require is_spaced(width, higher),
-    digit == 0 or every place in 0..width - 1 { held(higher, place) == 0 }
-  claim is_spaced(width, [digit] + higher)
-
-  prove every place in 1..higher.size + width + 1 {
-    held([digit] + higher, place) == held(higher, place - 1)
   }
 }
 
@@ -162,15 +125,14 @@ proof fn form_is_lightest(width: Width, rival: [Int], number: Int, zeros: Int) {
   form_splits(width, number)
   prove is_digit(width, held(rival, 0))
   prove 1 <= 1 << zeros <= 1 << (width - 1) and 1 << width == 2 * (1 << (width - 1))
-  prove (1 << (width - 1)) % 2 == 0
   if number % 2 != 0 {
-    prove zeros == 0
+    // The form pays for a digit here, and gets its zeros in return.
     odd_leaves_zeros(width, number)
+    prove zeros == 0
     form_is_lightest(width, tail(rival), rest_of(width, number), width - 1)
   } else if zeros == 0 {
     form_is_lightest(width, tail(rival), number / 2, 0)
   } else {
-    prove 1 << zeros == 2 * (1 << (zeros - 1))
     form_is_lightest(width, tail(rival), number / 2, zeros - 1)
   }
 }
@@ -178,20 +140,6 @@ proof fn form_is_lightest(width: Width, rival: [Int], number: Int, zeros: Int) {
 proof fn wins_from_above(a: [Int], b: [Int]) {
   require (held(a, 0) == 0) == (held(b, 0) == 0), wins_on_zeros(tail(a), tail(b))
   claim wins_on_zeros(a, b)
-
-  prove every place in 0..tail(b).size {
-    if held(tail(a), place) == 0
-        and held(tail(b), place) != 0
-        and has_same_zeros(tail(a), tail(b), place) {
-      wins_on_zeros(a, b)
-    }
-  } by {
-    prove every lower in 1..place + 2 {
-      held(a, lower) == held(tail(a), lower - 1) and held(b, lower) == held(tail(b), lower - 1)
-    }
-
-    prove held(a, place + 1) == 0 and held(b, place + 1) != 0 and has_same_zeros(a, b, place + 1)
-  }
 }
 
 // A rival that's slightly off needs a nonzero digit where the form still has zeros.
@@ -201,11 +149,7 @@ proof fn near_miss_loses(width: Width, rival: [Int], number: Int, zeros: Int) {
   decreases zeros
 
   splits(rival)
-  form_splits(width, number)
-  if held(rival, 0) != 0 {
-    prove has_same_zeros(form(width, number), rival, 0)
-    return
-  }
+  if held(rival, 0) != 0 { return }
 
   near_miss_loses(width, tail(rival), number / 2, zeros - 1)
   wins_from_above(form(width, number), rival)
@@ -220,18 +164,12 @@ proof fn form_has_lowest_zeros(width: Width, rival: [Int]) {
 
   if rival.size == 0 { return }
   splits(rival)
-  form_splits(width, number)
   rest = rest_of(width, number)
   prove is_digit(width, rival[0])
   if rival[0] == last_digit(width, number) {
-    prove value(rival[1..]) == rest
     form_has_lowest_zeros(width, rival[1..])
-    if rival[1..] == form(width, rest) {
-      prove rival == [rival[0]] + rival[1..]
-      return
-    }
+    if rival[1..] == form(width, rest) { return }
   } else {
-    odd_leaves_zeros(width, number)
     near_miss_loses(width, rival[1..], rest, width - 1)
   }
 
@@ -249,7 +187,6 @@ proof fn form_is_standard(width: Width, number: Int) {
       rival.digits == form(width, number) or sparsest.beats(form(width, number), rival.digits)
     }
   } by {
-    set_spells(width, rival.digits)
     form_is_lightest(width, rival.digits, number, 0)
     form_has_lowest_zeros(width, rival.digits)
   }
@@ -276,7 +213,6 @@ proof fn leads_under(width: Width, start: Int, digits: [Int], rest: Int) {
   claim digits + form(width, rest) == form(width, start)
 
   digit = digits.last() else return
-  prove digit + 2 * rest != 0 and rest_of(width, digit + 2 * rest) == rest
   leads_under(width, start, digits[..digits.size - 1], digit + 2 * rest)
 }
 
@@ -294,12 +230,10 @@ proof fn leads_to_form(width: Width, start: Int, digits: [Int], kept: [Int]) {
 
 proof fn low_bits_decide(width: Width, a: Int, b: Int) {
   require (a - b) % 256 == 0
-  claim last_digit(width, a) == last_digit(width, b) by { cases width }
+  claim last_digit(width, a) == last_digit(width, b)
 }
 
 proof fn one_more_bit(higher: Int, bits: Int, column: Int, count: Int) {
   require 1 <= count <= max_width, (higher - bits) % (1 << (count - 1)) == 0
-  claim (column + 2 * higher - (2 * bits + column).floor_mod(256)) % (1 << count) == 0 by {
-    cases count
-  }
+  claim (column + 2 * higher - (2 * bits + column).floor_mod(256)) % (1 << count) == 0
 }

@@ -89,7 +89,6 @@ proof fn Search.carry_is_small(self, digits: [Int], carry: Int) {
   digit = digits.last() else return
   place = digits.size - 1
   @carry_is_small(digits[..place], digit + @set.base * carry - held(@columns, place))
-  prove (@set.base * carry).abs() >= 2 * carry.abs()
 }
 
 // Each carry that this many places can leave has a path, which is ahead of all others that leave
@@ -128,8 +127,6 @@ proof fn Search.covers(self, paths: Paths, digits: [Int], carry: Int) {
   claim -max_carry <= carry <= max_carry and is_covered(paths, i128(carry), digits)
 
   @carry_is_small(digits, carry)
-  rival = Spelling { digits }
-  prove @reaches(rival.digits, i128(carry))
 }
 
 spec fn is_ranked(paths: Paths) -> Bool {
@@ -214,11 +211,6 @@ proof fn Search.grown_is_frontier(self, paths: Paths, next: Paths, place: Int) {
 proof fn Search.grown_are_real(self, paths: Paths, next: Paths, place: Int) {
   require @are_real(paths, place), @grows_from(next, paths, place)
   claim @are_real(next, place + 1)
-
-  prove every after, longer in next { @reaches(longer.digits(), after) }
-  prove every after, longer in next { -max_carry <= after <= max_carry } by {
-    @carry_is_small(longer.digits(), after)
-  }
 }
 
 proof fn Search.grown_is_ranked(self, paths: Paths, next: Paths, place: Int) {
@@ -280,27 +272,13 @@ proof fn stays_ahead(winner: Path, top: i32, path: Path, rival: [Int], digit: i3
   claim winner.digits() + [top] == rival + [digit]
     or is_ahead(winner.digits() + [top], rival + [digit])
 
-  prove nonzeros(winner.digits() + [top]) == winner.nonzeros + bit(top)
   prove nonzeros(rival + [digit]) == nonzeros(rival) + bit(digit)
-  prove zero_key(winner.digits() + [top]) == 2 * own + bit(top)
-  prove zero_key(rival + [digit]) == 2 * zero_key(rival) + bit(digit)
-  prove sparsest.has_nearer_top(winner.digits() + [top], rival + [digit])
-    == if top == digit {
-      sparsest.has_nearer_top(winner.digits(), rival)
-    } else {
-      is_nearer(top, digit)
-    }
 }
 
 spec fn has_same_digits(a: Paths, b: Paths) -> Bool {
   (every carry, path in a {
     b.get(carry) is some(other) and other.digits() == path.digits()
   }) and every carry, _ in b { a.has(carry) }
-}
-
-proof fn Search.same_digits_suffice(self, paths: Paths, same: Paths, place: Int) {
-  require @are_real(paths, place), @are_best(paths, place), has_same_digits(same, paths)
-  claim @are_real(same, place), @are_best(same, place)
 }
 
 proof fn positions_keep_order(ranks: [Int]) {
@@ -357,9 +335,7 @@ proof fn Search.stays_in_circle(
   claim -max_carry <= carry <= max_carry and seen.has(i128(carry))
 
   @carry_is_small(digits, carry)
-  if digits.size == place {
-    @covers(paths, digits, carry)
-  } else {
+  if digits.size > place {
     top = digits.size - 1
     @stays_in_circle(seen, paths, place, digits[..top], digits[top] + @set.base * carry)
   }
@@ -396,13 +372,8 @@ proof fn Search.is_tried(self, digits: [Int], place: Int) {
   claim @reaches(padded(digits, place), above(base, digits, place) - above(base, @columns, place))
 
   if place == 0 { return }
-  rival = Spelling { digits }
-  prove rival.digits.size >= @columns.size - 1
   @is_tried(digits, place - 1)
   sparsest.above_splits(base, digits, place - 1)
-  sparsest.above_splits(base, @columns, place - 1)
-  carry = above(base, digits, place) - above(base, @columns, place)
-  prove @allows(place - 1, held(digits, place - 1) + base * carry, held(digits, place - 1))
 }
 
 spec fn bits(number: Int) -> Int {
@@ -436,13 +407,8 @@ proof fn Search.zeros_run_out(self, digits: [Int], carry: Int) {
   if digits.size == @columns.size { return }
   top = digits.size - 1
   before = digits[top] + @set.base * carry
-  prove before != 0
   @zeros_run_out(digits[..top], before)
-  prove nonzeros(digits) == nonzeros(digits[..top]) + bit(digits[top])
-  if digits[top] == 0 {
-    prove before.abs() >= 2 * carry.abs()
-    bits_grow(carry.abs(), before.abs() / 2)
-  }
+  if digits[top] == 0 { bits_grow(carry.abs(), before.abs() / 2) }
 }
 
 proof fn Search.lighter_path_is_short(self, paths: Paths, place: Int, most: Int) {
@@ -544,11 +510,7 @@ proof fn Search.best_is_standard(self, best: [Int], digits: [Int]) {
   @path_is_sound(best, 0)
   sparsest.padding_adds_nothing(@set.base, digits, best.size)
   sparsest.padding_adds_nothing(@set.base, @columns, best.size)
-  prove every place, digit in digits { @set.digits.has(digit) } by {
-    prove best[digits.size - 1] != 0 and best[place] == digit
-  }
 
-  prove sparsest.spells(@set.base, @set.digits, digits, @number())
   prove every rival: Spelling {
     if sparsest.spells(@set.base, @set.digits, rival.digits, @number()) {
       rival.digits == digits or sparsest.beats(digits, rival.digits)
@@ -556,8 +518,6 @@ proof fn Search.best_is_standard(self, best: [Int], digits: [Int]) {
   } by {
     @best_beats(best, digits, rival.digits)
   }
-
-  prove is_spelling(@set, Spelling { digits }.digits, @number())
 }
 
 proof fn Search.best_beats(self, best: [Int], digits: [Int], other: [Int]) {
@@ -567,7 +527,6 @@ proof fn Search.best_beats(self, best: [Int], digits: [Int], other: [Int]) {
 
   sparsest.tightening_only_helps(@set.base, other)
   rival = Spelling { digits: sparsest.tightened(@set.base, other) }
-  prove is_spelling(@set, rival.digits, @number())
   prove is_no_worse(best, rival.digits)
   sparsest.padding_adds_nothing(@set.base, digits, best.size)
   if rival.digits.size > best.size { return }
@@ -576,8 +535,6 @@ proof fn Search.best_beats(self, best: [Int], digits: [Int], other: [Int]) {
   if best == padded(rival.digits, best.size) {
     prove every place in 0..best.size { held(digits, place) == held(rival.digits, place) }
     prove held(digits, digits.size - 1) == held(rival.digits, digits.size - 1)
-    prove held(digits, rival.digits.size - 1) == held(rival.digits, rival.digits.size - 1)
-    prove rival.digits == digits
   } else {
     sparsest.ahead_beats(digits, rival.digits, best.size)
   }

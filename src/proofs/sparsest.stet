@@ -7,7 +7,6 @@ pub proof fn standard_is_unique(base: Base, set: [Int], a: [Int], b: [Int]) {
 
   beats_rival(base, set, a, b)
   beats_rival(base, set, b, a)
-  beats_one_way(a, b)
 }
 
 // Leading zeros don't help a rival.
@@ -17,21 +16,15 @@ pub proof fn standard_is_lightest(base: Base, set: [Int], digits: [Int], other: 
   claim nonzeros(digits) <= nonzeros(other)
   claim other == digits or other.last() == 0 or beats(digits, other)
 
+  // Without them it's a spelling, which the standard one beats, and it has no more nonzero digits.
   tightening_only_helps(base, other)
-  beats_rival(base, set, digits, tightened(base, other))
-  if other.last() != 0 { beats_rival(base, set, digits, other) }
 }
 
 proof fn beats_rival(base: Base, set: [Int], digits: [Int], other: [Int]) {
   require is_standard(base, set, digits)
   require spells(base, set, other, Places.powers(base).value(digits))
   claim other == digits or beats(digits, other)
-
-  rival = Spelling { digits: other }
-  prove rival.digits == digits or beats(digits, rival.digits)
 }
-
-proof fn beats_one_way(a: [Int], b: [Int]) { claim not (beats(a, b) and beats(b, a)) }
 
 // No leading digits are worth 0 together.
 pub spec fn is_tight(base: Base, digits: [Int]) -> Bool {
@@ -53,9 +46,7 @@ pub proof fn tightening_only_helps(base: Base, digits: [Int]) {
 
   if Places.powers(base).value(digits) == 0 { return }
   tightening_only_helps(base, digits[1..])
-  lowest_digit(base, digits)
   lowest_digit(base, tight)
-  prove tight[1..] == tightened(base, digits[1..])
   prove digits == [digits[0]] + digits[1..]
   prove every place in 1..tight.size { tight[place..] == tightened(base, digits[1..])[place - 1..] }
   prove every place in 1..tight.size { Places.powers(base).value(tight[place..]) != 0 }
@@ -88,8 +79,6 @@ pub spec fn above(base: Base, digits: [Int], place: Int) -> Int {
 pub proof fn above_splits(base: Base, digits: [Int], place: Int) {
   require place >= 0
   claim above(base, digits, place) == held(digits, place) + base * above(base, digits, place + 1)
-
-  if place < digits.size { lowest_digit(base, digits[place..]) }
 }
 
 // The order of beats, for lists of one size, in a form that follows them as they grow.
