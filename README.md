@@ -43,12 +43,35 @@ demo/main.stet goes on to weigh with two pans and to number arrangements.
 | `System.fibonacci()` | 1, 2, 3, 5, 8, … | 0 and 1, with no two 1s together |
 | `System.custom(base, digits)` | powers of your base | yours, which have to write every integer |
 | `System.partial(base, digits)` | powers of your base | yours, which needn't |
+| `System.sparse(base, digits)` | powers of your base | as `custom`, and there may be spare ones |
+| `System.partial_sparse(base, digits)` | powers of your base | as `partial`, and there may be spare ones |
+| `System.non_adjacent(w)` | 1, 2, 4, … | 0 and the odd ones nearer zero than 2^(w-1), for w from 2 to 8 |
 
-`custom` fails with `:cannot_write(n)` for the nearest integer to zero that the digits miss, and
-`find_unwritable(base, digits)` finds that number without making a system. In a `partial` system,
-such as ordinary decimal, `can_write(n)` checks one `big.Integer`, and a call whose answer can't be
-written fails with `Unwritable { number }`. A set needn't have 0, but no two of its digits may
-differ by a multiple of the base.
+`custom` and `sparse` fail with `:cannot_write(n)` for the nearest integer to zero that the digits
+miss, and `find_unwritable(base, digits)` finds that number without making a system. In a `partial`
+or `partial_sparse` system, such as ordinary decimal, `can_write(n)` checks one `big.Integer`, and a
+call whose answer can't be written fails with `Unwritable { number }`. A set needn't have 0.
+
+## Spare digits
+Two digits that differ by a multiple of the base are spare, and let a number be spelled in several
+ways. `custom` and `partial` refuse them. `sparse` and `partial_sparse` take them, and for a set
+without any, they give the same system as `custom` and `partial`.
+
+```stet
+signed = System.sparse(2, [-1, 0, 1])
+Console.print("{signed.from_int(255)}")                 // 10000000(-1)
+Console.print("{System.non_adjacent(4).from_int(23)}")  // 10007
+```
+
+The standard spelling is the sparsest. Of all the lists of the set's digits that are worth the
+number, without leading zeros:
+1. Take those with the fewest nonzero digits.
+2. Of two such, find the lowest place where just one has a 0. That one wins.
+3. If their zeros are in the same places, find the highest place where they differ. The digit nearer
+   zero wins, and of d and -d, the positive one.
+
+`from_digits` and `parse` refuse any other spelling, such as `11` above, and `tidy` mends it. In a
+non-adjacent form of width w, these rules leave at most one nonzero digit in any w places in a row.
 
 ## Numerals
 | Call | What it does |
@@ -77,22 +100,43 @@ a's, it's first shared out over a's, each taking as much as fits from the top do
 
 ## Sizes
 Tidying, adding, subtracting, comparing and `to_int` take time in proportion to the length, which is
-0.25 s or less for a million digits. Multiplying takes the product of the two lengths: 10,000 digits
-by 10,000 take about 0.1 s, or 0.7 s in factorial places.
+0.25 s or less for a million digits without spare ones. Multiplying takes the product of the two
+lengths: 10,000 digits by 10,000 take about 0.1 s, or 0.7 s in factorial places.
 
 Converting takes the square of the length, which is about a second at most for 10,000 digits, but 20 s
 for a million binary ones, and longer for larger digits. `to_big`, `from_big`, `can_write` and
 reporting an `Unwritable` number all convert. If a and b have different places, `add`, `sub` and
 `mul` convert b, and `compare` converts the smaller.
 
-A base is at most 2,147,483,647 either side of zero. A custom digit is at most a million either
-side, since checking a set visits every integer up to twice its largest digit. Pass `max_digit` to
-raise that as far as a base goes, if you can spare the memory. For each million in the largest
-digit, the check takes 4 MB, and a `partial` system may take 50 MB to find a number unwritable.
+A base is at most 2,147,483,647 either side of zero. In `custom` and `partial`, a digit is at most a
+million either side, since checking a set visits every integer up to twice its largest digit. Pass
+`max_digit` to raise that as far as a base goes, if you can spare the memory. For each million in the
+largest digit, the check takes 4 MB, and a `partial` system may take 50 MB to find a number
+unwritable.
 
 The check in `custom` and `find_unwritable` is slow for a set with many more digits than its base,
 since it tries each digit on each of those integers. In base 2, with digits as far out as a million,
 1,000 of them take 5 s and 10,000 take over a minute. `partial` refuses such a set at once.
+
+With spare digits, every call that spells a number or checks a spelling searches for the sparsest.
+For a given set that takes time in proportion to the length, but larger sets cost more for each place.
+A place has about (highest digit - lowest digit) / (base - 1) possible carries, ignoring the base's
+sign, and each is tried with every digit of the right remainder. A non-adjacent form needs no search,
+so use `non_adjacent` and don't list its digits.
+
+| System | Carries | Tidying or adding |
+|-|-|-|
+| `non_adjacent`, of any width | 1 | 0.05 s for a million digits |
+| Base 2 with -1, 0 and 1, or base 10 with -6 to 6 | 2 | 0.3 s for a million digits |
+| Base 2 with 0 and the odd digits from -15 to 15 | 30 | 8 s for a million digits |
+| Base 2 with -1, 0, 1 and 999 | 1,000 | 14 s for 100,000 digits |
+| Base 10 with -1,000 to 1,000 | 220 | 1 s for 1,000 digits |
+| Base 2 with -1,000 to 1,000 | 2,000 | 45 s for 1,000 digits, and 3 s for the largest Ints |
+
+Tidying those takes about 100 MB or less, though at worst memory grows as the length times the
+carries. In `sparse` and `partial_sparse`, a digit is at most 1,000 either side of zero, unless you
+pass a larger `max_digit`. The cost goes on growing: base 2 with -1, 0, 1 and 999,999 takes 35 s and
+1 GB to spell a 63-bit number.
 
 ## What's proved
 These hold for every system and every length:
@@ -103,16 +147,22 @@ These hold for every system and every length:
   case the carries lead from those columns to the result.
 - Every Numeral is in standard form, and no integer has two standard spellings in one system.
   `from_digits` takes every standard spelling, with or without leading zeros, and nothing else.
+- In any base, no list of the system's digits that's worth as much as a Numeral has fewer nonzero
+  digits, and the Numeral wins every tie by the rules above.
+- In a non-adjacent form of width w, any w places in a row have at most one nonzero digit.
 - Sums, differences, products, negations, comparisons and conversions are exact. Converting to
   another system and back gives the same digits.
 - A call only fails with `Unwritable` if no list of the system's digits is worth its answer, and so
-  never in a system that isn't `partial`. The number that it names is that answer.
-- If a base and its digits are within their limits and miss some number, `custom` and
+  never in a system that isn't `partial` or `partial_sparse`. The number that it names is that
+  answer.
+- If a base and its digits are within their limits and miss some number, `custom`, `sparse` and
   `find_unwritable` report one. It can't be written, none is nearer zero, and of a tie it's the
   positive one.
 - `partial` takes just the sets that are within the limits and have no two digits that differ by a
-  multiple of the base. `custom` takes just those of them that write every integer. Whenever a base
-  or a set is refused, the reason given is true.
+  multiple of the base. `custom` takes just those of them that write every integer.
+- `partial_sparse` takes just the sets that are within the limits, `sparse` just those of them that
+  write every integer, and `non_adjacent` just the widths from 2 to 8. Whenever a base, a set or a
+  width is refused, the reason given is true.
 - No call overflows or panics, including printing and parsing, and every loop ends.
 
 Where the proofs stop:
@@ -125,7 +175,9 @@ Where the proofs stop:
 - The proofs take the claims of Stet's `big` and standard libraries as given.
 
 These are only tested: what's printed, including the table and the messages, `==` on systems and
-numerals, the default `max_digit`, and time. The main operations run on long numbers, and on a long
-one with a short one, under limits that are loose enough for a slow machine. The tests also compare
-the arithmetic with big integers, work out each record's columns from the operands, and make each
-recorded carry by hand.
+numerals (and so that a set without spare digits gives the same system either way), the defaults for
+`max_digit`, and time. The main operations run on long numbers, and on a long one with a short one,
+under limits that are loose enough for a slow machine. That's five seconds to tidy or add a million
+digits in the systems of the first two rows of the table of costs. The tests also compare the
+arithmetic with big integers, work out each record's columns from the operands, make each recorded
+carry by hand, and compare the sparsest spellings with a slow model of the three rules.
