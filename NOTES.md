@@ -12,10 +12,13 @@ None.
 5. If my digit set can't write some number, I'm told that number, and no choice of digits writes it.
 6. Carrying never loops forever.
 7. The columns that I'm shown come from the digits that I gave, and not from the answer.
-8. A base, a digit set, a width or a spelling is only refused for a reason that's true.
+8. A base, a digit set, a width, a spelling or a shift's count is only refused for a reason that's
+   true.
 9. No call overflows or panics, however long the numbers are.
 10. No spelling of my number in my digits has fewer nonzero digits than the one I'm given.
 11. In a non-adjacent form of width w, any w places in a row have at most one nonzero digit.
+12. In a base, shifting up by k places multiplies my number by the base, k times over.
+13. The digits that a shift drops have no effect on its answer.
 
 ## Other rules
 - Zero is the empty list of digits even in a set without 0, so it's never reported as unwritable.
@@ -36,3 +39,5 @@ None.
 - A product's carries are those from adding up its rows. In factorial places each row is tidied as
   it's made, and those carries aren't recorded. Nor are those from tidying the sum so far, which is
   done before each row after the first 2^32.
+- A shift's count above 1,000,000 is refused even if the number is zero. The limit is on the count
+  alone, so an answer may be any length, and may be shifted again.
