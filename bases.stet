@@ -72,6 +72,15 @@ NotStandard is Shown {
   fn text(self) -> Text { "these digits aren't in the system's standard form" }
 }
 
+// A count of places that's above max_shift.
+pub data ShiftTooLarge { count: Int }
+
+ShiftTooLarge is Shown {
+  fn text(self) -> Text {
+    "can't shift up by {@count} places, since the most is {max_shift}"
+  }
+}
+
 // Text that isn't a list of digits. Its offset is the byte where it goes wrong.
 pub type Unreadable = notation.Unreadable
 
@@ -81,6 +90,9 @@ pub const default_max_digit: i32 = 1_000_000
 
 // With spare digits, each place may have about as many carries to try as its digits span.
 pub const default_max_sparse_digit: i32 = 1_000
+
+// The most places that one shift may move digits up. They may move down by any number.
+pub const max_shift = 1_000_000
 
 // A base of -2 or less, with the digits from 0 up. System.negative(-2) is negabinary.
 pub fn System.negative(base: Int) -> System fails BadSystem {
@@ -479,6 +491,20 @@ pub fn Numeral.neg(self) -> Working fails Unwritable {
   claim if fails Unwritable(e) { e.number.value() == -@value() }
 
   @system.work_out(scaled(widened(@digits), -1))
+}
+
+// Moves every digit up by count places, or down if it's negative, and drops those that fall below
+// place 0. The answer is the standard spelling of what the rest are worth in their new places.
+pub fn Numeral.shift(self, count: Int) -> Numeral fails ShiftTooLarge | Unwritable {
+  if count > max_shift { fail ShiftTooLarge { count } }
+
+  kept = @digits.last_items(max(@digits.size + count, 0))
+  var columns = List<i128>()
+  add_row(edit columns, widened(kept), 1, from: max(count, 0))
+
+  // Moved digits may not be standard. A factorial one can overfill a lower place, a set may lack 0,
+  // and one with spare digits may now have a sparser spelling.
+  @system.spell(columns)
 }
 
 // Returns -1, 0 or 1, as this number is less than, equal to or greater than the other.

@@ -76,6 +76,18 @@ pub fn Sample.worth(self, digits: [Int]) -> big.Integer {
   total
 }
 
+// What the digits are worth once each has moved by the count, without those that fall below
+// place 0.
+pub fn Sample.moved_worth(self, digits: [Int], count: Int) -> big.Integer {
+  weights = @weights(digits.size + count)
+  var total = big.Integer.from_int(0)
+  for place, digit in digits {
+    if place + count >= 0 { total = total.add(weights[place + count].mul_int(digit)) }
+  }
+
+  total
+}
+
 pub fn Sample.is_standard(self, digits: [Int]) -> Bool {
   if not @spare_digits().is_empty() {
     base = @weights(2)[1].to_int() else panic("a base is small")
