@@ -42,6 +42,16 @@ fn run_linear(system: System, limit: Duration) {
   less = timed("long borrow", () => round.sub(system.from_int(1)).result)
   check(timed("compare", () => less.compare(round)) == -1, "comparison")
   check(timed("print and parse", () => system.parse("{a}")) == a, "text")
+
+  // A shift gets as long as tidying does.
+  raised = timed("shift up", () => a.shift(linear_size), limit)
+  check(timed("shift down", () => raised.shift(-linear_size), limit) == a, "shift")
+  check(timed("shift 1 up", () => system.from_int(1).shift(linear_size), limit) == round, "power")
+
+  // In factorial places, this overfills many of them.
+  half = linear_size / 2
+  lowered = timed("drop half", () => a.shift(-half), limit)
+  check(lowered == system.tidy(a.digits[half..]).result, "upper half")
 }
 
 fn run_quadratic(system: System) {
