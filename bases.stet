@@ -15,7 +15,7 @@ import ./src/fibonacci
 import ./src/gaps
 import ./src/non_adjacent { Width, max_width }
 import ./src/notation
-import ./src/places { Base, Places, Whole, held, is_within, max_column }
+import ./src/places { Base, Places, Whole, from_place, held, is_within, max_column }
 import ./src/product
 import ./src/search
 import ./src/sign { sign_of }
@@ -496,11 +496,20 @@ pub fn Numeral.neg(self) -> Working fails Unwritable {
 // Moves every digit up by count places, or down if it's negative, and drops those that fall below
 // place 0. The answer is the standard spelling of what the rest are worth in their new places.
 pub fn Numeral.shift(self, count: Int) -> Numeral fails ShiftTooLarge | Unwritable {
+  spec moved = @moved_value(count)
+  claim succeeds == (count <= 1_000_000 and @system.is_writable(moved))
+  claim if count <= 0 { succeeds }
+  claim if succeeds { result.spells(@system, moved) }
+  claim if fails ShiftTooLarge(e) { count > 1_000_000 and e.count == count }
+  claim if fails Unwritable(e) { count <= 1_000_000 and e.number.value() == moved }
+
   if count > max_shift { fail ShiftTooLarge { count } }
 
   kept = @digits.last_items(max(@digits.size + count, 0))
   var columns = List<i128>()
   add_row(edit columns, widened(kept), 1, from: max(count, 0))
+  proof @system.places().moving_splices(@digits, count)
+  proof @system.upper_digits_are_writable(@digits, -count)
 
   // Moved digits may not be standard. A factorial one can overfill a lower place, a set may lack 0,
   // and one with spare digits may now have a sparser spelling.
@@ -649,6 +658,11 @@ pub spec fn is_true_of(reason: BadSystem, base: Int, digits: [Int], max_digit: I
 
 pub spec fn Numeral.value(self) -> Int { @system.value(@digits) }
 
+// What the digits are worth once each has moved by the count.
+pub spec fn Numeral.moved_value(self, count: Int) -> Int {
+  @system.places().moved_value(@digits, count)
+}
+
 pub spec fn Numeral.spells(self, system: System, number: Int) -> Bool {
   identical(@system, system) and @value() == number
 }
@@ -715,6 +729,28 @@ pub proof fn Numeral.is_spaced(self, width: Int) {
   }
 
   if @system.kind is :non_adjacent(own) { non_adjacent.standard_is_spaced(own, @digits) }
+}
+
+// In a base, moving the digits up multiplies the number by the base once for each place.
+pub proof fn Numeral.moving_multiplies(self, base: Int, count: Int) {
+  require @system.has_base(base), count >= 0
+  claim @moved_value(count) == @value() * base.power(count)
+
+  if @system.places() is :powers(own) { places.moving_multiplies(own, @digits, count) }
+}
+
+// Only the digits that stay at or above place 0 count toward a moved value.
+pub proof fn Numeral.moving_ignores_dropped(self, other: Numeral, count: Int) {
+  require identical(@system, other.system), @agrees_from(other, -count)
+  claim @moved_value(count) == other.moved_value(count)
+
+  @system.places().moving_splices(@digits, count)
+  @system.places().moving_splices(other.digits, count)
+}
+
+// The two have the same digits from this place upward.
+pub spec fn Numeral.agrees_from(self, other: Numeral, place: Int) -> Bool {
+  from_place(@digits, place) == from_place(other.digits, place)
 }
 
 // The digits without their leading zeros.

@@ -36,3 +36,34 @@ pub fn add_then_sub(a: Numeral, b: Numeral) -> Numeral {
   proof a.system.standard_is_unique(back.digits, a.digits)
   back
 }
+
+// A shift by 0 gives the same digits.
+pub fn shift_by_zero(numeral: Numeral) -> Numeral {
+  claim succeeds and result.digits == numeral.digits
+
+  same = numeral.shift(0)
+  proof numeral.system.standard_is_unique(same.digits, numeral.digits)
+  same
+}
+
+// In a base, shifting up multiplies the number by the base once for each place.
+pub fn shift_up(numeral: Numeral, base: Int, count: Int) -> Numeral {
+  proved require numeral.system.has_base(base), 0 <= count <= 1_000_000
+  spec product = numeral.value() * base.power(count)
+  claim succeeds == numeral.system.is_writable(product)
+  claim if succeeds { result.spells(numeral.system, product) }
+
+  proof numeral.moving_multiplies(base, count)
+  numeral.shift(count)
+}
+
+// Two numerals that differ only in the digits that a shift drops get the same answer.
+pub fn shift_both_down(a: Numeral, b: Numeral, count: Int) -> (Numeral, Numeral) {
+  proved require identical(a.system, b.system), count <= 0, a.agrees_from(b, -count)
+  claim succeeds and result.0.digits == result.1.digits
+
+  proof a.moving_ignores_dropped(b, count)
+  (first, second) = (a.shift(count), b.shift(count))
+  proof a.system.standard_is_unique(first.digits, second.digits)
+  (first, second)
+}

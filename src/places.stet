@@ -40,6 +40,16 @@ pub spec fn Places.shifted_value(self, digits: [Int], from: Int) -> Int {
   @shifted_value(digits[..digits.size - 1], from) + top * @weight(from + digits.size - 1)
 }
 
+// The same, if each digit moves up by the count, and those that end below place 0 are left out.
+pub spec fn Places.moved_value(self, digits: [Int], count: Int) -> Int {
+  top = digits.last() else return 0
+  place = digits.size - 1 + count
+  @moved_value(digits[..digits.size - 1], count) + if place < 0 { 0 } else { top * @weight(place) }
+}
+
+// What a list has from a place upward.
+pub spec fn from_place(list: [Int], place: Int) -> [Int] { list[min(max(place, 0), list.size)..] }
+
 // What a list has in a place, which is 0 outside it.
 pub spec fn held(list: [Int], place: Int) -> Int { list.get(place) else 0 }
 

@@ -31,6 +31,32 @@ pub proof fn Places.scale(self, digits: [Int], scaled: [Int], factor: Int) {
   }
 }
 
+pub proof fn Places.moving_splices(self, digits: [Int], count: Int) {
+  claim @moved_value(digits, count) == @shifted_value(from_place(digits, -count), max(count, 0))
+
+  if digits.size > 0 { @moving_splices(digits[..digits.size - 1], count) }
+}
+
+pub proof fn moving_multiplies(base: Base, digits: [Int], count: Int) {
+  spec places = Places.powers(base)
+
+  require count >= 0
+
+  claim places.moved_value(digits, count) == places.value(digits) * base.power(count)
+
+  if digits.size == 0 { return }
+  moving_multiplies(base, digits[..digits.size - 1], count)
+  weight_is_power(base, digits.size - 1)
+  weight_is_power(base, digits.size - 1 + count)
+  power_of_sum(base, digits.size - 1, count)
+}
+
+proof fn weight_is_power(base: Base, place: Int) {
+  claim Places.powers(base).weight(place) == base.power(place)
+
+  if place > 0 { weight_is_power(base, place - 1) }
+}
+
 pub proof fn window_moves_down(columns: [Int], above: Int, on_top: Int) {
   require columns.size > 0
   claim with_window(columns, above, on_top)
