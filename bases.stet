@@ -509,7 +509,6 @@ pub fn Numeral.shift(self, count: Int) -> Numeral fails ShiftTooLarge | Unwritab
   var columns = List<i128>()
   add_row(edit columns, widened(kept), 1, from: max(count, 0))
   proof @system.places().moving_splices(@digits, count)
-  proof @system.upper_digits_are_writable(@digits, -count)
 
   // Moved digits may not be standard. A factorial one can overfill a lower place, a set may lack 0,
   // and one with spare digits may now have a sparser spelling.
@@ -743,9 +742,6 @@ pub proof fn Numeral.moving_multiplies(self, base: Int, count: Int) {
 pub proof fn Numeral.moving_ignores_dropped(self, other: Numeral, count: Int) {
   require identical(@system, other.system), @agrees_from(other, -count)
   claim @moved_value(count) == other.moved_value(count)
-
-  @system.places().moving_splices(@digits, count)
-  @system.places().moving_splices(other.digits, count)
 }
 
 // The two have the same digits from this place upward.

@@ -62,8 +62,5 @@ pub fn shift_both_down(a: Numeral, b: Numeral, count: Int) -> (Numeral, Numeral)
   proved require identical(a.system, b.system), count <= 0, a.agrees_from(b, -count)
   claim succeeds and result.0.digits == result.1.digits
 
-  proof a.moving_ignores_dropped(b, count)
-  (first, second) = (a.shift(count), b.shift(count))
-  proof a.system.standard_is_unique(first.digits, second.digits)
-  (first, second)
+  (a.shift(count), b.shift(count))
 }

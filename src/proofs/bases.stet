@@ -54,11 +54,6 @@ proof fn System.standard_is_lightest(self, digits: [Int], other: [Int]) {
   }
 }
 
-proof fn System.upper_digits_are_writable(self, digits: [Int], place: Int) {
-  require @is_standard(digits)
-  claim @is_writable(@value(from_place(digits, place)))
-}
-
 proof fn trims_to(digits: [Int], kept: [Int]) {
   require is_padded(digits, kept), kept.last() != 0
   claim trimmed(digits) == kept

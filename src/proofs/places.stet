@@ -46,6 +46,8 @@ pub proof fn moving_multiplies(base: Base, digits: [Int], count: Int) {
 
   if digits.size == 0 { return }
   moving_multiplies(base, digits[..digits.size - 1], count)
+
+  // The top digit's old place and its new one are powers of the base that are count apart.
   weight_is_power(base, digits.size - 1)
   weight_is_power(base, digits.size - 1 + count)
   power_of_sum(base, digits.size - 1, count)
