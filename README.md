@@ -1,8 +1,8 @@
 # bases
 
 A Stet package for integers written in negative bases, signed digits, factorial places or Fibonacci
-places. It adds, subtracts, multiplies and compares them in their own digits, at any length, and
-shows the carries.
+places. It adds, subtracts, multiplies, shifts and compares them in their own digits, at any length,
+and shows the carries.
 
 Add it to your project with `stet add PATH/TO/THIS/FOLDER you/bases`, and then:
 
@@ -32,7 +32,8 @@ digit            1  1   1  0
 10001 is 100 in balanced ternary
 these digits can't write 2
 ```
-demo/main.stet goes on to weigh with two pans and to number arrangements.
+demo/main.stet goes on to weigh with two pans, to number arrangements and to turn miles into
+kilometres.
 
 ## Systems
 | Call | Places are worth | Digits |
@@ -81,6 +82,7 @@ non-adjacent form of width w, these rules leave at most one nonzero digit in any
 | `system.tidy(list)` | Carries any Ints into standard form, and returns a Working |
 | `read_digits(text)` | Reads any digits, such as `1(-1)(25)`, into a list for `tidy` |
 | `a.add(b)`, `sub(b)`, `mul(b)`, `neg()` | Returns a Working in a's system. b may be in another |
+| `a.shift(count)` | Moves the digits up or down, and returns a Numeral in a's system |
 | `a.compare(b)`, `sign()` | Returns -1, 0 or 1 |
 | `a.convert(system)`, `to_int()`, `to_big()` | Gives the same number in another form |
 | `a.digits`, `"{a}"` | The digits from the lowest place, or as text from the highest |
@@ -98,15 +100,39 @@ a is just shifted. In factorial places it's multiplied by the place's worth and 
 Fibonacci places each pair of 1s becomes a few places, as 5 × 8 is 34 + 5 + 1. If b's places aren't
 a's, it's first shared out over a's, each taking as much as fits from the top down.
 
+## Shifting
+`a.shift(count)` moves every digit up that many places, with zeros below. A negative count moves
+them down, and drops those that fall below place 0.
+
+```stet
+seven = System.negative(-2).from_int(7)                              // 11011
+Console.print("{seven.shift(1)}")                                    // 110110, which is -14
+Console.print("{seven.shift(-2)}")                                   // 110, which is 2
+Console.print("{System.fibonacci().from_int(50).shift(1).to_big()}") // 81
+```
+
+The answer is what the moved digits are worth in their new places, in its standard spelling. That
+isn't always the moved digits themselves:
+- A factorial digit may overfill a lower place, and is carried. `321` shifted by -1 is `110`.
+- With spare digits there may be a sparser spelling. In base 2 with 0, 1 and 6, `11` shifted by 1 is
+  `6`.
+- A set without 0 spells the answer in its own digits. In base 3 with 1, 2 and 3, `2` shifted by 2 is
+  `123`. If a partial set can't write the answer, the shift fails with `Unwritable`.
+
+A count above `max_shift`, which is 1,000,000, fails with `ShiftTooLarge { count }`. Any negative
+count will do.
+
 ## Sizes
 Tidying, adding, subtracting, comparing and `to_int` take time in proportion to the length, which is
 0.25 s or less for a million digits without spare ones. Multiplying takes the product of the two
-lengths: 10,000 digits by 10,000 take about 0.1 s, or 0.7 s in factorial places.
+lengths: 10,000 digits by 10,000 take about 0.1 s, or 0.7 s in factorial places. A shift takes as
+long as tidying the digits that it keeps and the zeros that it adds.
 
 Converting takes the square of the length, which is about a second at most for 10,000 digits, but 20 s
 for a million binary ones, and longer for larger digits. `to_big`, `from_big`, `can_write` and
 reporting an `Unwritable` number all convert. If a and b have different places, `add`, `sub` and
-`mul` convert b, and `compare` converts the smaller.
+`mul` convert b, and `compare` converts the smaller. So even a short number's shift is slow if its
+answer is long and unwritable: in base 3 with just 1 and 2, shifting 1 by a million takes 12 s to fail.
 
 A base is at most 2,147,483,647 either side of zero. In `custom` and `partial`, a digit is at most a
 million either side, since checking a set visits every integer up to twice its largest digit. Pass
@@ -152,6 +178,11 @@ These hold for every system and every length:
 - In a non-adjacent form of width w, any w places in a row have at most one nonzero digit.
 - Sums, differences, products, negations, comparisons and conversions are exact. Converting to
   another system and back gives the same digits.
+- A shift's answer is worth what the moved digits are. In a base, shifting up by k multiplies the
+  number by the base, k times over. The digits that a shift drops have no effect on its answer, and a
+  count of 0 gives the same digits.
+- A shift refuses just the counts above 1,000,000, and its failure holds the count. A shift down
+  never fails.
 - A call only fails with `Unwritable` if no list of the system's digits is worth its answer, and so
   never in a system that isn't `partial` or `partial_sparse`. The number that it names is that
   answer.
@@ -177,7 +208,7 @@ Where the proofs stop:
 These are only tested: what's printed, including the table and the messages, `==` on systems and
 numerals (and so that a set without spare digits gives the same system either way), the defaults for
 `max_digit`, and time. The main operations run on long numbers, and on a long one with a short one,
-under limits that are loose enough for a slow machine. That's five seconds to tidy or add a million
-digits in the systems of the first two rows of the table of costs. The tests also compare the
-arithmetic with big integers, work out each record's columns from the operands, make each recorded
-carry by hand, and compare the sparsest spellings with a slow model of the three rules.
+under limits that are loose enough for a slow machine. That's five seconds to tidy, add or shift a
+million digits in the systems of the first two rows of the table of costs. The tests also compare the
+arithmetic and the shifts with big integers, work out each record's columns from the operands, make
+each recorded carry by hand, and compare the sparsest spellings with a slow model of the three rules.

@@ -25,6 +25,13 @@ fn arrange(letters: Str, rank: Int) {
   )
 }
 
+// Each Fibonacci place is worth about 1.618 of the one below, and a mile is 1.609 km.
+fn to_kilometres(miles: Int) {
+  numeral = System.fibonacci().from_int(miles)
+  shifted = numeral.shift(1)
+  Console.print("{numeral} shifts up to {shifted}, so {miles} miles is about {shifted.to_big()} km")
+}
+
 fn add_in_negabinary() {
   negabinary = System.negative(-2)
   (a, b) = (negabinary.from_int(7), negabinary.from_int(-13))
@@ -49,6 +56,7 @@ fn main() {
   multiply_in_fibonacci()
   weigh(32)
   arrange("abcde", 100)
+  to_kilometres(50)
   try_digits(3, [0, 1, -7])
   try_digits(3, [0, 1, -4])
   try_digits(2, [-1, 0, 1])
