@@ -170,25 +170,25 @@ These hold for every system and every length:
   place.
 - The columns of a sum, a difference or a negation are the operands' digits, added, subtracted or
   negated place by place. Those of a product add up the rows of its long multiplication. In each
-  case the carries lead from those columns to the result.
+  case the carries lead from those columns to the result. If the second number has different places,
+  it's first shared out over the first one's, so the columns don't use its own digits.
 - Every Numeral is in standard form, and no integer has two standard spellings in one system.
   `from_digits` takes every standard spelling, with or without leading zeros, and nothing else.
-- In any base, no list of the system's digits that's worth as much as a Numeral has fewer nonzero
-  digits, and the Numeral wins every tie by the rules above.
+- In any base, a Numeral has the fewest nonzero digits of any spelling in its system's digits. Ties
+  are settled by the rules under "Spare digits".
 - In a non-adjacent form of width w, any w places in a row have at most one nonzero digit.
 - Sums, differences, products, negations, comparisons and conversions are exact. Converting to
   another system and back gives the same digits.
-- A shift's answer is worth what the moved digits are. In a base, shifting up by k multiplies the
+- A shift's answer is what the moved digits are worth. In a base, shifting up by k multiplies the
   number by the base, k times over. The digits that a shift drops have no effect on its answer, and a
   count of 0 gives the same digits.
 - A shift refuses just the counts above 1,000,000, and its failure holds the count. A shift down
   never fails.
-- A call only fails with `Unwritable` if no list of the system's digits is worth its answer, and so
-  never in a system that isn't `partial` or `partial_sparse`. The number that it names is that
-  answer.
+- A call only fails with `Unwritable` if the system's digits can't write its answer, and the failure
+  holds that answer. This can only happen in a `partial` or `partial_sparse` system.
 - If a base and its digits are within their limits and miss some number, `custom`, `sparse` and
-  `find_unwritable` report one. It can't be written, none is nearer zero, and of a tie it's the
-  positive one.
+  `find_unwritable` report the unwritable number nearest zero. If two are as near, it's the positive
+  one.
 - `partial` takes just the sets that are within the limits and have no two digits that differ by a
   multiple of the base. `custom` takes just those of them that write every integer.
 - `partial_sparse` takes just the sets that are within the limits, `sparse` just those of them that
@@ -201,14 +201,19 @@ Where the proofs stop:
 - A factorial product with more than 2^32 rows is tidied along the way, so that its columns fit.
   They're proved to be worth the product and to lead to the result, but aren't the plain sum of its
   rows.
-- `parse` is proved to take just the text that `read_digits` reads as a standard spelling.
-  `read_digits` itself is only tested.
+- `parse` is proved to take just the text that `read_digits` reads as a standard spelling. That
+  `read_digits` reads the right digits is only tested, and so is parsing back what was printed.
 - The proofs take the claims of Stet's `big` and standard libraries as given.
 
-These are only tested: what's printed, including the table and the messages, `==` on systems and
-numerals (and so that a set without spare digits gives the same system either way), the defaults for
-`max_digit`, and time. The main operations run on long numbers, and on a long one with a short one,
-under limits that are loose enough for a slow machine. That's five seconds to tidy, add or shift a
-million digits in the systems of the first two rows of the table of costs. The tests also compare the
-arithmetic and the shifts with big integers, work out each record's columns from the operands, make
-each recorded carry by hand, and compare the sparsest spellings with a slow model of the three rules.
+These are only tested:
+- What's printed, including the table and the messages.
+- `==` on systems and numerals, including that `sparse` and `custom` give the same system for a set
+  without spare digits.
+- The defaults for `max_digit`.
+- Time, under limits that are loose enough for a slow machine, and not the figures under "Sizes".
+  Tidying, adding or shifting a million digits gets five seconds in the systems of the first two rows
+  of that section's table. The other timed calls get 20 seconds.
+
+The tests also compare the arithmetic and the shifts with big integers, work out each Working's
+columns from the operands, make each recorded carry by hand, and compare the sparsest spellings with
+a slow model of the three rules.
