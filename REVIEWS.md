@@ -1,5 +1,53 @@
 # Reviews
 
+## 2027-01-09, second review, at 854957f
+**One bug, which is about time. No wrong answer found.**
+
+### Bug: `==` on one-digit numerals is slow in a large digit set
+Look for one number in a list of 10,000, in ordinary base 1,000,000, which is within the default
+limits:
+
+```stet
+system = System.partial(1_000_000, List.filled_by(1_000_000, i => i))
+numbers = List.filled_by(10_000, i => system.from_int(i))
+wanted = system.from_int(9_999)
+Console.print("{numbers.find(wanted) else -1}")
+```
+
+- **The right answer** is 9999, at once. No numeral has more than one digit, and all come from one
+  System. README.md says that comparing takes time in proportion to the length, and gives no other
+  cost for `==`. The same search by `n.compare(wanted) == 0` takes 0.24 ms.
+- **The program** gave 9999 after 105 s, which is 10 ms for each `==`. It's as slow whether the two
+  numerals are equal or not. The search took 3 s in base 65,536 and 0.3 s in base 10,000.
+  `System.custom` with the digits -500,000 to 500,000 is as slow for each `==`, though in
+  `System.balanced(1_000_001)`, which has those digits, the whole search takes 0.07 ms.
+
+### What I tried
+I looked where the review below didn't, through a separate program that added the package.
+- 3,000 chains of calls, about 37,000 steps in all, in which each answer fed the next call and the
+  systems changed along the way. Many numbers were near 2^32, 2^53, 2^63 or 2^128. Values, spellings,
+  comparisons, parsing back and `Unwritable` all agreed with an independent model.
+- The same chains in isolated tasks, in JavaScript and Wasm builds, and from four Python threads with
+  256 KB stacks. All agreed, and each of those also handled a million digits. Memory stayed level over
+  five rounds in Python.
+- 200,000 calculations on threads that shared one System and one Numeral, in each of four systems.
+  They matched those on one thread.
+- A million Fibonacci columns that nearly cancel, in 28 patterns. None took over 0.3 s to tidy.
+- The demo, `stet release`, and `stet prove deps` in the caller, which doesn't get the saved proof in
+  proofs/. All passed.
+
+### For the owner to decide
+README.md says that multiplying takes the product of the two lengths, so I don't count these as bugs.
+The five costs in the review below are still open too.
+
+1. **4 × 5 can take six minutes.** `System.custom(-2, [1, 531_442])` is within the default limits, and
+   writes every integer. But 4 has 508,882 digits there and 5 has 369,269, and their product took
+   351 s to give 20. README.md doesn't say that a small number can have so long a spelling, so a
+   caller who takes a digit set from a user isn't protected by keeping the numbers small.
+2. **Long round numbers are slow to multiply in Fibonacci places.** Squaring 1 shifted by 100,000 took
+   5 s, and I stopped the square of 1 shifted by a million after nine minutes. In base -2, that one
+   takes 0.1 s.
+
 ## 2027-01-09, at a6de93f
 **No bug found.**
 
