@@ -159,8 +159,9 @@ so use `non_adjacent` and don't list its digits.
 | Base 10 with -1,000 to 1,000 | 220 | 1 s for 1,000 digits |
 | Base 2 with -1,000 to 1,000 | 2,000 | 45 s for 1,000 digits, and 3 s for the largest Ints |
 
-Tidying those takes about 100 MB or less, though at worst memory grows as the length times the
-carries. In `sparse` and `partial_sparse`, a digit is at most 1,000 either side of zero, unless you
+Tidying those takes about 100 MB or less. In some sets, such as base 2 with -1, 1 and 998, every
+carry needs digits of its own, which take a few bits each. There 100,000 digits take 80 MB and 35 s,
+and with -998 as well, 140 MB and 80 s. Both grow with the length. In `sparse` and `partial_sparse`, a digit is at most 1,000 either side of zero, unless you
 pass a larger `max_digit`. The cost goes on growing: base 2 with -1, 0, 1 and 999,999 takes 35 s and
 1 GB to spell a 63-bit number.
 

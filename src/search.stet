@@ -6,6 +6,7 @@
 
 import ./columns { drop_leading_zeros, largest }
 import ./gaps
+import ./packed { Packed }
 import ./places { Base, Places, Spelling, held, is_within, max_column }
 import ./sign { fold_top }
 import ./spare_set { SpareSet }
@@ -52,7 +53,7 @@ fn Search.best_path(self) -> Path? {
   }
 
   var paths = Paths(), place = 0
-  paths[0] = Path { nonzeros: 0, zero_rank: 0, trail: :start }
+  paths[0] = Path { nonzeros: 0, zero_rank: 0, strand: 0, trail: :start }
   while place < @columns.size {
     // Of all the ways to fill the places so far, the best for each carry has been kept.
     invariant @is_frontier(paths, place)
@@ -122,6 +123,7 @@ fn Search.extended(self, paths: Paths, place: Int) -> Paths {
   claim @is_frontier(result, place + 1)
 
   var next = Paths()
+  next.reserve(paths.size)
   for carry, path in paths {
     // Each new path is an old one with one more digit.
     invariant @grows_from(next, paths, place)
@@ -133,7 +135,8 @@ fn Search.extended(self, paths: Paths, place: Int) -> Paths {
   }
 
   proof @grown_is_frontier(paths, next, place)
-  renumber(edit next)
+  if next.any((_, path) => path.zero_rank > max_rank) { renumber(edit next) }
+  if (place + 1) % stretch == 0 { end_stretch(edit next, max(@columns.size, place)) }
   next
 }
 
@@ -159,6 +162,7 @@ fn Search.offer_digits(self, edit next: Paths, place: Int, carry: i128, path: Pa
     longer = Path {
       nonzeros: path.nonzeros + is_nonzero,
       zero_rank: 2 * path.zero_rank + is_nonzero,
+      strand: path.strand,
       trail: :digit(digit, lower),
     }
 
@@ -187,8 +191,11 @@ fn keep_better(edit paths: Paths, carry: i128, take path: Path) {
     identical((old paths).get(other), kept) or (other == carry and identical(kept, old path))
   }
 
-  if paths.get(carry) is some(kept) and not path.is_ahead_of(kept) { return }
-  paths[carry] = path
+  if edit paths.get(carry) is some(kept) {
+    if path.is_ahead_of(kept) { kept = path }
+  } else {
+    paths[carry] = path
+  }
 }
 
 // Each place doubles the ranks. This makes them small again, and keeps their order.
@@ -205,9 +212,33 @@ fn renumber(edit paths: Paths) {
 
 fn position(ranks: [Int], rank: Int) -> Size { ranks.partition_point(other => other < rank) }
 
+// Paths usually share all but their top few digits. But in some sets they never meet, and each
+// strand of them needs digits of its own. So after this many places, they may pack those.
+const stretch = 512
+
+// Packs the stretch's digits if that's worth its time, and makes each path a strand of its own.
+fn end_stretch(edit paths: Paths, length: Int) {
+  proved require length > 0, is_ranked(paths), every _, path in paths { path.zero_rank <= max_rank }
+  claim is_ranked(paths), has_same_digits(paths, old paths)
+  claim every _, path in paths { path.zero_rank <= max_rank }
+
+  // Every path pays for packing, and only the strands gain. Nor is it needed for a million digits
+  // in all.
+  strands = Set.of(paths.map((_, path) => path.strand)).size
+  should_pack = strands > (paths.size / 8).clamp(4, 25) and strands > 1_000_000 / length
+
+  var strand = 0
+  for _, edit path in paths {
+    if should_pack { path.trail = path.trail.with_top_packed() }
+    path.strand = strand
+    strand += 1
+  }
+}
+
 // A choice of digits for the lowest places. Of two paths, the one with the smaller zero_rank has a
-// 0 in the lowest place where just one does.
-type Path { nonzeros: Int, zero_rank: Int, trail: Trail }
+// 0 in the lowest place where just one does. Two have the same strand if they were one path when
+// this stretch began.
+type Path { nonzeros: Int, zero_rank: Int, strand: Int, trail: Trail }
   claim @nonzeros == nonzeros(@trail.digits()), 0 <= @zero_rank <= 2 * max_rank + 1
 
 // Two paths that leave the same carry have different top digits, so lower ones never decide.
@@ -221,23 +252,48 @@ fn Path.is_ahead_of(self, other: Path) -> Bool {
   if own.abs() != others.abs() { own.abs() < others.abs() } else { own > others }
 }
 
-// A digit on top of lower ones. Paths share those, and so only take memory where they differ.
-type Trail = start | digit(i32, Frozen<Trail>)
+// A digit, or a packed list of them, on top of lower ones. Paths share those, and so only take
+// memory where they differ.
+type Trail = start | digit(i32, Frozen<Trail>) | packed(Frozen<(Packed, Trail)>)
 
 fn Trail.top(self) -> i32 {
   if self is :digit(digit, _) { digit } else { 0 }
+}
+
+fn Trail.with_top_packed(self) -> Trail {
+  claim result.digits() == @digits()
+
+  var digits = List<i32>(), rest = self
+  while digits.size < stretch and rest is :digit(digit, lower) {
+    invariant rest.digits() + digits.reversed() == @digits()
+
+    digits.push(digit)
+    rest = lower.value
+  }
+
+  digits.reverse()
+  :packed(Frozen.of((Packed(digits), rest)))
 }
 
 fn Trail.to_list(self) -> List<i128> {
   claim result == @digits()
 
   var digits = List<i128>(), rest = self
-  while rest is :digit(digit, lower) {
+  loop {
     invariant rest.digits() + digits.reversed() == @digits()
-    decreases rest.digits().size
+    decreases rest.links()
 
-    digits.push(digit)
-    rest = lower.value
+    match rest {
+      :start => break
+      :digit(digit, lower) => {
+        digits.push(digit)
+        rest = lower.value
+      }
+      :packed(link) => {
+        link.value.0.push_reversed(edit digits)
+        rest = link.value.1
+      }
+    }
   }
 
   digits.reverse()
