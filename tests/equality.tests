@@ -1,0 +1,19 @@
+// What == on numerals finds, and that it finds it without reading through a large digit set.
+import bases { System }
+
+fn from_to(low: Int, high: Int) -> List<Int> { List.filled_by(high - low + 1, i => low + i) }
+
+test "a digit is equal only in the same set, though it compares as the same number in any" {
+  digits = from_to(0, 999_999)
+  seven = System.partial(1_000_000, digits).from_int(7)
+  other = System.partial(1_000_000, digits[..999_999].list() + each([], [-1])).from_int(7)
+  expect seven != other and other != seven and seven.compare(other) == 0
+}
+
+test "a numeral is soon found among many in a large digit set" {
+  digits = from_to(0, 999_999)
+  system = System.partial(1_000_000, digits)
+  numerals = List.filled_by(10_000, i => system.from_int(i))
+  expect numerals.find(system.from_int(9999)) == 9999
+  expect numerals.find(System.partial(1_000_000, digits.reversed()).from_int(9999)) == 9999
+}
