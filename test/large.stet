@@ -87,6 +87,22 @@ fn run_spare_digits() {
   check(timed("dead end", () => unsigned.from_int(-1).to_int() catch _ { none }) is none, "end")
 }
 
+// Finding two numerals unequal mustn't take longer in a larger set, wherever they differ.
+fn run_equality(base: Int, digits: [Int]) {
+  Console.print("== in base {base} with {digits.size} digits")
+  system = System.partial_sparse(base, digits, 1_000_000)
+  numerals = List.filled_by(10_000, i => system.from_int(i))
+  wanted = System.partial_sparse(base, digits.reversed(), 1_000_000).from_int(9999)
+  check(timed("another number", () => numerals.find(wanted), 1s) == 9999, "match")
+
+  // This set is as large and reaches as far, and only differs in the middle.
+  var others = copy digits
+  others[digits.size / 2] -= base
+  stranger = System.partial_sparse(base, others, 1_000_000).from_int(7)
+  sevens = List.filled(10_000, system.from_int(7))
+  check(timed("another set", () => sevens.find(stranger), 1s) is none, "mismatch")
+}
+
 fn main() {
   systems = [
     ("base -2", System.negative(-2)),
@@ -103,6 +119,11 @@ fn main() {
   }
 
   run_spare_digits()
+
+  for base in [65_536, 999_999] {
+    run_equality(base, from_to(0, base - 1))
+    run_equality(base, from_to(-1, base))
+  }
 
   Console.print("the largest digits")
   check(timed("gap", () => find_unwritable(2, [0, -999_983, 1_000_000])) == 999_983, "gap")
