@@ -134,6 +134,10 @@ reporting an `Unwritable` number all convert. If a and b have different places, 
 `mul` convert b, and `compare` converts the smaller. So even a short number's shift is slow if its
 answer is long and unwritable: in base 3 with just 1 and 2, shifting 1 by a million takes 12 s to fail.
 
+`==` on numerals or systems tells unequal ones apart as quickly in a large set as in a small one. But
+to find two equal it reads through their set if you listed it, which takes about 20 ms for each
+million digits in the set, or 40 ms with spare digits. `compare` never does.
+
 A base is at most 2,147,483,647 either side of zero. In `custom` and `partial`, a digit is at most a
 million either side, since checking a set visits every integer up to twice its largest digit. Pass
 `max_digit` to raise that as far as a base goes, if you can spare the memory. For each million in the

@@ -255,6 +255,17 @@ fn System.places(self) -> Places {
   }
 }
 
+// Equal systems have the same fingerprint, and others almost never do.
+fn System.fingerprint(self) -> u64 {
+  match @kind {
+    :radix(set) => set.fingerprint +% u64.wrap(set.base)
+    :spare(set) => set.fingerprint +% u64.wrap(set.base)
+    :non_adjacent(width) => u64(width)
+    :factorial => 0
+    :fibonacci => 1
+  }
+}
+
 // Returns the standard digits of what the columns are worth, or none if there aren't any.
 fn System.standard_digits(self, columns: [i128]) -> List<i128>? {
   proved require is_within(columns, max_column)
@@ -278,7 +289,7 @@ fn System.spell(self, columns: [i128]) -> Numeral fails Unwritable {
   claim if fails Unwritable(e) { e.number.value() == @value(columns) }
 
   digits = @standard_digits(columns) else fail Unwritable { number: @places().evaluate(columns) }
-  Numeral { system: self, digits: digits.map(digit => Int(digit)) }
+  Numeral { fingerprint: @fingerprint(), system: self, digits: digits.map(digit => Int(digit)) }
 }
 
 pub fn System.from_int(self, number: Int) -> Numeral fails Unwritable {
@@ -311,7 +322,7 @@ pub fn System.from_digits(self, digits: [Int]) -> Numeral fails NotStandard {
   proof if @is_standard(columns) and standard is some(found) { @standard_is_unique(found, columns) }
 
   if standard != columns { fail NotStandard {} }
-  Numeral { system: self, digits: digits[..columns.size] }
+  Numeral { fingerprint: @fingerprint(), system: self, digits: digits[..columns.size] }
 }
 
 // Reads a standard spelling, as a Numeral prints it.
@@ -341,8 +352,14 @@ pub fn System.can_write(self, number: big.Integer) -> Bool {
 
 // An integer in its standard spelling, which for zero has no digits. Two numerals are == if they
 // have the same system and the same value.
-pub type Numeral { pub readonly system: System, pub readonly digits: List<Int> }
+pub type Numeral {
+  // == compares these in order, so a long digit set is only read if all else is the same.
+  fingerprint: u64,
+  pub readonly digits: List<Int>,
+  pub readonly system: System,
+}
   claim @system.is_standard(@digits), @system.places().is_small(@digits)
+  claim @fingerprint == @system.fingerprint()
 
 Numeral is Equal
 

@@ -103,6 +103,16 @@ fn run_equality(base: Int, digits: [Int]) {
   check(timed("another set", () => sevens.find(stranger), 1s) is none, "mismatch")
 }
 
+// Nor should it take longer for longer numerals, if it's their systems that differ.
+fn run_long_equality() {
+  ones = List.filled(linear_size, 1)
+  (a, b) = (System.negative(-2).from_digits(ones), System.negative(-3).from_digits(ones))
+  pair = [a, b]
+  matches =
+    timed("long digits", () => from_to(1, 100_000).count(i => pair[i % 2] == pair[1 - i % 2]), 1s)
+  check(matches == 0, "mismatch")
+}
+
 fn main() {
   systems = [
     ("base -2", System.negative(-2)),
@@ -124,6 +134,8 @@ fn main() {
     run_equality(base, from_to(0, base - 1))
     run_equality(base, from_to(-1, base))
   }
+
+  run_long_equality()
 
   Console.print("the largest digits")
   check(timed("gap", () => find_unwritable(2, [0, -999_983, 1_000_000])) == 999_983, "gap")
