@@ -1,29 +1,13 @@
 // Runs each operation on long numbers, checks its answer and its time, and prints that time.
 import bases { Numeral, System, find_unwritable }
 import random
+import ./helpers/checks { check, from_to, time_limit, timed }
 
 const linear_size = 1_000_000
 const quadratic_size = 10_000
 
-// Each operation takes under a second. This leaves room for a slow, busy machine.
-const time_limit = 20s
-
 // What's promised for tidying or adding a million digits in the best-known sets with spare digits.
 const promised_limit = 5s
-
-fn timed<T: Owned, E>(what: Str, work: fn() -> T fails E, limit: Duration = time_limit) -> T
-    fails E {
-  start = Clock.monotonic()
-  answer = work()
-  elapsed = Clock.monotonic() - start
-  Console.print("  {what}: {elapsed.ms()} ms")
-  if elapsed > limit { panic("{what} took too long") }
-  answer
-}
-
-fn check(holds: Bool, what: Str) {
-  if not holds { panic("wrong {what}") }
-}
 
 fn random_digits(size: Size, seed: u64) -> List<Int> {
   var rng = random.new(seed)
@@ -63,8 +47,6 @@ fn run_quadratic(system: System) {
   back = timed("convert and back", () => a.convert(System.balanced(7)).convert(system))
   check(back == a, "conversion")
 }
-
-fn from_to(low: Int, high: Int) -> List<Int> { List.filled_by(high - low + 1, i => low + i) }
 
 fn run_spare_digits() {
   var systems: List<(Text, System)> = [

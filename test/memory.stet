@@ -3,15 +3,12 @@ import bases { Numeral, System }
 import big
 import random
 import tasks
+import ./helpers/checks { check }
 
 fn within(megabytes: Int, what: Str, work: fn() -> Numeral) -> Numeral {
   tasks.isolated(limits: tasks.Limits { memory: megabytes << 20 }, work) catch _ {
     panic("{what} took over {megabytes} MB")
   }
-}
-
-fn check(holds: Bool, what: Str) {
-  if not holds { panic("wrong {what}") }
 }
 
 fn run_known_shift() {
