@@ -1,6 +1,6 @@
 // Times calls whose answers have a million digits and can't be written, and checks what they
 // report.
-import bases { Numeral, System, Unwritable }
+import bases { Numeral, ShiftTooLarge, System, Unwritable }
 import big
 import ./helpers/checks { check, from_to, timed }
 
@@ -26,9 +26,36 @@ fn run_ordinary(base: Int) {
   Console.print("ordinary base {base}")
   system = System.partial(base, from_to(0, base - 1))
   sevens = system.from_digits(List.filled(size, 7))
-  check_fails("neg", repeated(-7, base, size), () => sevens.neg().result)
+  negated = repeated(-7, base, size)
+  check_fails("neg", negated, () => sevens.neg().result)
+  check_fails("sub", negated.add_int(1), () => system.from_int(1).sub(sevens).result)
+  check_fails("tidy", negated, () => system.tidy(List.filled(size, -7)).result)
+  check_fails("from_big", negated, () => system.from_big(negated))
+
+  // The same number in other places.
+  mirror = System.partial(-base, [-7, 7])
+  other = mirror.from_digits(List.filled_by(size, place => if place % 2 == 0 { -7 } else { 7 }))
+  check_fails("convert", negated, () => other.convert(system))
+  check_fails("add", negated.add_int(1), () => system.from_int(1).add(other).result)
+
+  for length in [1, 1000, size / 2] {
+    left = system.from_digits(List.filled(size - length, 7))
+    right = System.partial(base, from_to(1 - base, 0)).from_digits(List.filled(length, -3))
+    product = repeated(7, base, size - length).mul(repeated(-3, base, length))
+    check_fails("mul by {length} digits", product, () => left.mul(right).result)
+  }
+}
+
+// A shift leaves a multiple of the base, for which this set has no lowest digit.
+fn run_shift(base: Int) {
+  Console.print("base {base} with just 1")
+  one = System.partial(base, [1]).from_int(1)
+  check_fails("shift", big.Integer.from_int(base).pow(size), () => {
+    one.shift(size) catch ShiftTooLarge(_) { panic("a million places are allowed") }
+  })
 }
 
 fn main() {
   for base in [10, 1000] { run_ordinary(base) }
+  for base in [3, -1000, 1_000_000] { run_shift(base) }
 }
