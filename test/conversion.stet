@@ -1,6 +1,7 @@
 // Times conversions and comparisons of a million digits, and checks their answers.
 import bases { Numeral, System }
 import big
+import random
 import ./helpers/checks { check, from_to, timed }
 
 const size = 1_000_000
@@ -33,4 +34,65 @@ fn run_known_answers() {
   check(timed("compare with less", () => negabinary.compare(less), limit) == 1, "order")
 }
 
-fn main() { run_known_answers() }
+// Answers this long are checked by what they leave when divided by a prime.
+const prime = 1_000_000_007
+
+type Kind = base(Int) | factorial | fibonacci
+
+fn remainder_of_digits(kind: Kind, digits: [Int]) -> Int {
+  var total = 0, weight = 1, below = 1
+  for place, digit in digits {
+    total = (total + digit * weight).floor_mod(prime)
+    next = match kind {
+      :base(base) => weight * base
+      :factorial => weight * (place + 2)
+      :fibonacci => weight + below
+    }
+
+    (weight, below) = (next.floor_mod(prime), weight)
+  }
+
+  total
+}
+
+fn check_worth(kind: Kind, numeral: Numeral, number: big.Integer) {
+  remainder = number.div_rem_floor(big.Integer.from_int(prime))?.remainder.to_int()
+  check(remainder == remainder_of_digits(kind, numeral.digits), "value")
+}
+
+// Converts a drawn number each way, and compares it with long ones in other places.
+fn run_drawn(kind: Kind, system: System, seed: u64) {
+  Console.print("{kind}")
+  var rng = random.new(seed)
+  sign = if seed % 2 == 0 { 1 } else { -1 }
+  numeral = system.tidy(List.filled_by(size, place => sign * rng.below(place + 2))).result
+  check_worth(kind, numeral, timed("to_big", () => numeral.to_big(), limit))
+
+  // This has about a million decimal digits.
+  limbs = List.filled_by(51_906, _ => u64(rng.below(Int.max_value())) * 2 + 1)
+  number = big.Nat.from_limbs(limbs).to_integer().mul_int(-sign)
+  if kind is not :fibonacci {
+    check_worth(kind, timed("from_big", () => system.from_big(number), limit), number)
+  }
+
+  other = System.negative(-4).from_big(number.shr(2_700_000))
+  check(timed("compare", () => numeral.compare(other), limit) == numeral.sign(), "order")
+}
+
+fn main() {
+  run_known_answers()
+
+  systems: List<(Kind, System)> = [
+    (:factorial, System.factorial()),
+    (:factorial, System.factorial()),
+    (:fibonacci, System.fibonacci()),
+    (:fibonacci, System.fibonacci()),
+    (:base(2), System.non_adjacent(8)),
+    (:base(-2), System.custom(-2, [1, 531_442])),
+    (:base(3), System.custom(3, [0, 1, -7])),
+    (:base(999), System.balanced(999)),
+    (:base(-1000), System.negative(-1000)),
+  ]
+
+  for seed, (kind, system) in systems { run_drawn(kind, system, u64(seed)) }
+}
