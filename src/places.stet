@@ -103,19 +103,87 @@ pub spec fn Places.ratio(self, place: Int) -> Int {
   if self is :powers(base) { base } else { place + 2 }
 }
 
+// Converting a place at a time takes the square of the length. Long big integers multiply and
+// divide much faster than that, so a number with more places than this is converted in two halves.
+const max_unsplit_places = 1024
+
+// How many more times a number may be split, which bounds the stack. No number needs them all.
+type Splits = Int where 0 <= it <= max_splits
+
+const max_splits = 64
+
+// How many of one place make one of the place that's count above it.
+fn Places.span(self, from: Size, count: Size, splits: Splits = max_splits) -> big.Integer {
+  proved require self is not :fibonacci, from + count <= 1 << 56
+  claim result.value() == @ratio_across(from, count)
+  decreases splits
+
+  if self is :powers(base) {
+    proof span_is_power(base, from, count)
+    return big.Integer.from_int(base).pow(count)
+  }
+
+  if count > 32 and splits > 0 {
+    half = count / 2
+    proof @spans_join(from, half, count - half)
+    return @span(from, half, splits - 1).mul(@span(from + half, count - half, splits - 1))
+  }
+
+  var product = big.Integer.from_int(1)
+  for place in from..from + count {
+    invariant product.value() == @ratio_across(from, place - from)
+
+    product = product.mul_int(@radix(place))
+  }
+
+  product
+}
+
 pub fn Places.evaluate(self, columns: [i128]) -> big.Integer {
   claim result.value() == @value(columns)
 
-  if self is :fibonacci { return evaluate_fibonacci(columns) }
+  if self is :fibonacci {
+    evaluate_fibonacci(columns)
+  } else {
+    @evaluate_from(columns, 0, max_splits)
+  }
+}
+
+// What columns that start at this place are worth, in units of it.
+fn Places.evaluate_from(self, columns: [i128], from: Size, splits: Splits) -> big.Integer {
+  proved require self is not :fibonacci, from + columns.size <= 1 << 56
+  claim result.value() * @weight(from) == @shifted_value(columns, from)
+  decreases splits
+
+  if columns.size > max_unsplit_places and splits > 0 {
+    half = columns.size / 2
+    low = @evaluate_from(columns[..half], from, splits - 1)
+    high = @evaluate_from(columns[half..], from + half, splits - 1)
+    proof @halves_add_up(columns, from, half)
+    proof @span_leads_up(from, half)
+    return high.mul(@span(from, half)).add(low)
+  }
 
   var total = big.Integer.from_int(0)
-  for place, column in reverse columns {
-    invariant total.value() * @weight(place) + @value(columns[..place]) == @value(columns)
+  for at, column in reverse columns {
+    invariant total.value() * @weight(from + at) + @shifted_value(columns[..at], from)
+      == @shifted_value(columns, from)
 
-    total = total.mul_int(@radix(place)).add(big.Integer.from_i128(column))
+    total = plus(total.mul_int(@radix(from + at)), column)
   }
 
   total
+}
+
+// Most columns fit an Int, which is quicker to add.
+fn plus(number: big.Integer, column: i128) -> big.Integer {
+  claim result.value() == number.value() + column
+
+  if Int.of(column) is some(small) {
+    number.add_int(small)
+  } else {
+    number.add(big.Integer.from_i128(column))
+  }
 }
 
 // What Fibonacci columns are worth with two more amounts: one in the place just above them, and one

@@ -14,3 +14,32 @@ test "a number that's spread over places keeps its value" (places: Places, a: In
   number = big.Integer.from_int(a).mul_int(b)
   expect places.evaluate(places.spread(number)) == number
 }
+
+// Works upward a place at a time, without splitting anything.
+fn slow_worth(places: Places, columns: [i128]) -> big.Integer {
+  var total = big.Integer.from_int(0)
+  var weight = big.Integer.from_int(1), below = big.Integer.from_int(1)
+  for place, column in columns {
+    total = total.add(weight.mul(big.Integer.from_i128(column)))
+    next = match places {
+      :powers(base) => weight.mul_int(base)
+      :factorials => weight.mul_int(place + 2)
+      :fibonacci => weight.add(below)
+    }
+
+    (weight, below) = (next, weight)
+  }
+
+  total
+}
+
+fn any_places() -> Places {
+  each(:powers(2), :powers(-3), :powers(-1000), :factorials, :fibonacci)
+}
+
+test "columns that are long enough to be split are worth what they were" {
+  places = any_places()
+  (size, fullest) = (each(1024, 1025, 2051, 4100), each(1, max_column))
+  columns = List.filled_by(size, place => (place * place % 7 - 3).sign() * fullest)
+  expect places.evaluate(columns) == slow_worth(places, columns)
+}

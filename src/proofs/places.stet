@@ -233,3 +233,37 @@ pub proof fn Places.plain_is_unique(self, digits: [Int], sign: Int) {
   @shares_out(digits, sign)
   @finds_first_above(@value(digits), 0, digits.size)
 }
+
+// The product of count radixes, from this place's upward.
+spec fn Places.ratio_across(self, from: Int, count: Int) -> Int {
+  if count <= 0 { 1 } else { @ratio_across(from, count - 1) * @ratio(from + count - 1) }
+}
+
+proof fn span_is_power(base: Base, from: Int, count: Int) {
+  claim Places.powers(base).ratio_across(from, count) == big.power(base, count)
+
+  if count > 0 { span_is_power(base, from, count - 1) }
+}
+
+proof fn Places.spans_join(self, from: Int, low: Int, high: Int) {
+  require low >= 0, high >= 0
+  claim @ratio_across(from, low + high)
+    == @ratio_across(from, low) * @ratio_across(from + low, high)
+
+  if high > 0 { @spans_join(from, low, high - 1) }
+}
+
+proof fn Places.span_leads_up(self, from: Int, count: Int) {
+  require self is not :fibonacci, from >= 0, count >= 0
+  claim @weight(from + count) == @ratio_across(from, count) * @weight(from)
+
+  if count > 0 { @span_leads_up(from, count - 1) }
+}
+
+proof fn Places.halves_add_up(self, columns: [Int], from: Int, half: Int) {
+  require 0 <= half <= columns.size
+  claim @shifted_value(columns, from)
+    == @shifted_value(columns[..half], from) + @shifted_value(columns[half..], from + half)
+
+  if half < columns.size { @halves_add_up(columns[..columns.size - 1], from, half) }
+}
