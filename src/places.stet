@@ -143,7 +143,7 @@ pub fn Places.evaluate(self, columns: [i128]) -> big.Integer {
   claim result.value() == @value(columns)
 
   if self is :fibonacci {
-    evaluate_fibonacci(columns)
+    evaluate_fibonacci(columns, max_splits).worth
   } else {
     @evaluate_from(columns, 0, max_splits)
   }
@@ -202,19 +202,79 @@ pub spec fn is_steady(above: Int, on_top: Int) -> Bool {
     and on_top.abs() <= 18 * max_column
 }
 
-// Works downward, trading what each place holds for as much in each of the two below it.
-fn evaluate_fibonacci(columns: [i128]) -> big.Integer {
-  claim result.value() == Places.fibonacci.value(columns)
+// What Fibonacci columns are worth, and what they would be one place lower. Between them, the two
+// give what they're worth in any higher place.
+data Pair { worth: big.Integer, lowered: big.Integer }
 
+spec fn Pair.is_of(self, columns: [Int], from: Int) -> Bool {
+  @worth.value() == Places.fibonacci.shifted_value(columns, from)
+    and @lowered.value() == Places.fibonacci.shifted_value(columns, from - 1)
+}
+
+spec fn Pair.is_place(self, place: Int) -> Bool {
+  @worth.value() == Places.fibonacci.weight(place)
+    and @lowered.value() == Places.fibonacci.weight(place - 1)
+}
+
+// Moves the columns up by one more than the place whose pair is given.
+fn Pair.raised_above(self, place: Pair) -> Pair {
+  two_below = place.worth.sub(place.lowered)
+  Pair {
+    worth: @worth.mul(place.worth).add(@lowered.mul(place.lowered)),
+    lowered: @worth.mul(place.lowered).add(@lowered.mul(two_below)),
+  }
+}
+
+// The pair for a lone 1 in this place.
+fn place_pair(place: Size, splits: Splits = max_splits) -> Pair {
+  claim result.is_place(place)
+  decreases splits
+
+  var pair = Pair { worth: big.Integer.from_int(1), lowered: big.Integer.from_int(1) }, reached = 0
+  if place > 32 and splits > 0 {
+    half = (place - 1) / 2
+    lower = place_pair(half, splits - 1)
+    proof place_moves_up(half, half)
+    (pair, reached) = (lower.raised_above(lower), 2 * half + 1)
+  }
+
+  for at in reached..place {
+    invariant pair.is_place(at)
+
+    pair = Pair { worth: pair.worth.add(pair.lowered), lowered: pair.worth }
+  }
+
+  pair
+}
+
+fn evaluate_fibonacci(columns: [i128], splits: Splits) -> Pair {
+  claim result.is_of(columns, 0)
+  decreases splits
+
+  if columns.size > max_unsplit_places and splits > 0 {
+    half = columns.size / 2
+    low = evaluate_fibonacci(columns[..half], splits - 1)
+    high = evaluate_fibonacci(columns[half..], splits - 1).raised_above(place_pair(half - 1))
+    proof columns_move_up(columns[half..], half - 1)
+    proof Places.fibonacci.halves_add_up(columns, 0, half)
+    proof Places.fibonacci.halves_add_up(columns, -1, half)
+    return Pair { worth: high.worth.add(low.worth), lowered: high.lowered.add(low.lowered) }
+  }
+
+  // This works downward, trading what each place holds for as much in each of the two below it.
   var here = big.Integer.from_int(0), below = big.Integer.from_int(0)
   for place, column in reverse columns {
     invariant with_window(columns[..place], here.value(), below.value())
       == Places.fibonacci.value(columns)
+    invariant Places.fibonacci.shifted_value(columns[..place], -1)
+        + here.value() * Places.fibonacci.weight(place - 1)
+        + below.value() * (Places.fibonacci.weight(place) - Places.fibonacci.weight(place - 1))
+      == Places.fibonacci.shifted_value(columns, -1)
 
-    (here, below) = (here.add(below).add(big.Integer.from_i128(column)), here)
+    (here, below) = (plus(here.add(below), column), here)
   }
 
-  here.add(below)
+  Pair { worth: here.add(below), lowered: here }
 }
 
 // Returns small columns that are worth the number. They still need tidying.

@@ -267,3 +267,34 @@ proof fn Places.halves_add_up(self, columns: [Int], from: Int, half: Int) {
 
   if half < columns.size { @halves_add_up(columns[..columns.size - 1], from, half) }
 }
+
+// The two rules of Pair.raised_above, for a lone 1 in a place that's moved above another.
+proof fn place_moves_up(place: Int, other: Int) {
+  spec places = Places.fibonacci
+  spec (worth, lowered) = (places.weight(other), places.weight(other - 1))
+
+  require place >= 0, other >= 0
+
+  claim places.weight(place + other + 1)
+    == places.weight(place) * worth + places.weight(place - 1) * lowered
+  claim places.weight(place + other)
+    == places.weight(place) * lowered + places.weight(place - 1) * (worth - lowered)
+
+  if place > 0 { place_moves_up(place - 1, other) }
+}
+
+proof fn columns_move_up(columns: [Int], other: Int) {
+  spec places = Places.fibonacci
+  spec (worth, lowered) = (places.weight(other), places.weight(other - 1))
+
+  require other >= 0
+
+  claim places.shifted_value(columns, other + 1)
+    == places.value(columns) * worth + places.shifted_value(columns, -1) * lowered
+  claim places.shifted_value(columns, other)
+    == places.value(columns) * lowered + places.shifted_value(columns, -1) * (worth - lowered)
+
+  if columns.size == 0 { return }
+  columns_move_up(columns[..columns.size - 1], other)
+  place_moves_up(columns.size - 1, other)
+}
