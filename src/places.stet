@@ -115,7 +115,7 @@ const max_splits = 64
 // How many of one place make one of the place that's count above it.
 fn Places.span(self, from: Size, count: Size, splits: Splits = max_splits) -> big.Integer {
   proved require self is not :fibonacci, from + count <= 1 << 56
-  claim result.value() == @ratio_across(from, count)
+  claim result.value() == @ratio_across(from, count), result.value() != 0
   decreases splits
 
   if self is :powers(base) {
@@ -284,13 +284,72 @@ pub fn Places.spread(self, number: big.Integer) -> List<i128> {
   if self is :fibonacci { return spread_fibonacci(number) }
 
   spec sign = if number.value() < 0 { -1 } else { 1 }
-  var columns = List<i128>(), rest = number
+  var columns = List<i128>()
+  @spread_above(edit columns, number, proof_only(sign), max_splits)
+  proof @plain_is_unique(columns, sign)
+  columns
+}
+
+// A number with more bits than this is divided in two before it's spread.
+const max_unsplit_bits = 512
+
+// Adds the digits of a number that's in units of the place just above the columns.
+fn Places.spread_above(
+  self,
+  edit columns: List<i128>,
+  number: big.Integer,
+  sign: ProofOnly<Int>,
+  splits: Splits,
+) {
+  spec whole = @value(old columns) + number.value() * @weight((old columns).size)
+  proved require self is not :fibonacci, @is_plain(columns, sign), @is_small(columns)
+  proved require sign * number.value() * @weight(columns.size) >= 0
+  claim @value(columns) == whole, @is_plain(columns, sign), @is_small(columns)
+  claim if number.value() == 0 {
+    columns == old columns
+  } else {
+    columns.size > (old columns).size and columns.last() != 0
+  }
+
+  decreases splits
+
+  bits = number.magnitude.bit_length()
+  if bits > max_unsplit_bits and splits > 0 {
+    // These places hold up to half of the bits.
+    count = bits / 2 / (@radix(columns.size + bits).abs() - 1).bit_width()
+    end = columns.size + count
+    division = number.div_rem_truncated(@span(columns.size, count)) else panic("a span is never 0")
+    proof @divides_at(
+      columns,
+      sign,
+      count,
+      number.value(),
+      division.quotient.value(),
+      division.remainder.value(),
+    )
+    @spread_above(edit columns, division.remainder, sign, splits - 1)
+    if division.quotient.is_zero() { return }
+
+    spec lower = columns
+    columns.grow_to(end, 0)
+    proof @padding_stays_plain(lower, columns, sign, end)
+    @spread_above(edit columns, division.quotient, sign, splits - 1)
+    return
+  }
+
+  var rest = number
   while not rest.is_zero() {
-    invariant @value(columns) + rest.value() * @weight(columns.size) == number.value()
+    invariant @value(columns) + rest.value() * @weight(columns.size) == whole
 
     // Division rounds toward zero, so no part of the number has the other sign.
     invariant @is_plain(columns, sign), sign * rest.value() * @weight(columns.size) >= 0
-    invariant rest.value() != 0 or columns.last() != 0, @is_small(columns)
+    invariant if columns.size == (old columns).size {
+      columns == old columns and rest.value() == number.value()
+    } else {
+      number.value() != 0 and (rest.value() != 0 or columns.last() != 0)
+    }
+
+    invariant columns.size >= (old columns).size, @is_small(columns)
     decreases rest.value().abs()
 
     radix = big.Integer.from_int(@radix(columns.size))
@@ -311,9 +370,6 @@ pub fn Places.spread(self, number: big.Integer) -> List<i128> {
     )
     rest = division.quotient
   }
-
-  proof @plain_is_unique(columns, sign)
-  columns
 }
 
 // Climbs to a place that's worth more than the number, and takes each that fits on the way down.

@@ -236,6 +236,8 @@ pub proof fn Places.plain_is_unique(self, digits: [Int], sign: Int) {
 
 // The product of count radixes, from this place's upward.
 spec fn Places.ratio_across(self, from: Int, count: Int) -> Int {
+  claim from < 0 or result != 0
+
   if count <= 0 { 1 } else { @ratio_across(from, count - 1) * @ratio(from + count - 1) }
 }
 
@@ -297,4 +299,54 @@ proof fn columns_move_up(columns: [Int], other: Int) {
   if columns.size == 0 { return }
   columns_move_up(columns[..columns.size - 1], other)
   place_moves_up(columns.size - 1, other)
+}
+
+// Dividing by a span leaves a remainder that fits under its end, and both parts keep the sign.
+proof fn Places.divides_at(
+  self,
+  digits: [Int],
+  sign: Int,
+  count: Int,
+  number: Int,
+  quotient: Int,
+  remainder: Int,
+) {
+  spec (weight, span) = (@weight(digits.size), @ratio_across(digits.size, count))
+
+  require self is not :fibonacci, count >= 0, @is_plain(digits, sign), sign * number * weight >= 0
+  require quotient * span + remainder == number,
+    remainder.abs() < span.abs(),
+    remainder * number >= 0
+
+  claim @weight(digits.size + count) == span * weight
+  claim sign * remainder * weight >= 0, sign * quotient * @weight(digits.size + count) >= 0
+  claim sign * (@value(digits) + remainder * weight) < @weight(digits.size + count).abs()
+
+  @span_leads_up(digits.size, count)
+  prove 0 <= sign * @value(digits) < weight.abs()
+  prove sign * remainder * weight + weight.abs() <= (span * weight).abs()
+}
+
+// Plain digits that are worth less than a place end under it, and stay plain with zeros up to
+// there.
+proof fn Places.padding_stays_plain(self, digits: [Int], padded: [Int], sign: Int, end: Int) {
+  require @is_plain(digits, sign), end >= 0, sign * @value(digits) < @weight(end).abs()
+  require digits.size <= end or digits.last() != 0
+  require digits.is_prefix_of(padded), padded.size == max(digits.size, end)
+  require every place in digits.size..padded.size { padded[place] == 0 }
+  claim padded.size == end, @value(padded) == @value(digits), @is_plain(padded, sign)
+
+  if digits.size > end {
+    top = digits.size - 1
+    @weight_grows(end, top)
+    divides_exactly(@value(digits), sign, @weight(top), digits[top], @value(digits[..top]))
+    return
+  }
+
+  prove every size in digits.size..end + 1 {
+    @value(padded[..size]) == @value(digits) and @weight(digits.size).abs() <= @weight(size).abs()
+  } by {
+    @leading_zeros(padded[..size], digits.size)
+    @weight_grows(digits.size, size)
+  }
 }
