@@ -538,10 +538,22 @@ pub fn Numeral.compare(self, other: Numeral) -> Int {
 
   // One of them may have to be converted to the other's places, and the smaller is quicker.
   if @rough_bits() < other.rough_bits() {
-    -sign_of(other.system.places(), other.columns_plus(self, -1))
+    -other.compare_smaller(self)
   } else {
-    sign_of(@system.places(), @columns_plus(other, -1))
+    @compare_smaller(other)
   }
+}
+
+fn Numeral.compare_smaller(self, other: Numeral) -> Int {
+  claim result == (@value() - other.value()).sign()
+
+  // Converting into Fibonacci places takes the square of the length, but out of them is quick.
+  is_slow = @system.places() is :fibonacci
+    and other.system.places() is not :fibonacci
+    and other.rough_bits() > 100 * @digits.size.isqrt()
+  if is_slow { return @to_big().compare(other.to_big()) }
+
+  sign_of(@system.places(), @columns_plus(other, -1))
 }
 
 // About how many bits a number with this many places has.

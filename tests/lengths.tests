@@ -48,3 +48,10 @@ test "arithmetic on a short number and a long one is quick, whichever comes firs
   expect a.mul(b).result == long.add(long).result.add(long).result
   expect a.add(b).result.sub(b).result == a
 }
+
+test "a long Fibonacci number compares rightly with those next to it in other places" {
+  long = System.fibonacci().from_int(each(-1, 1)).shift(50_000)
+  step = each(-1, 0, 1)
+  near = System.negative(-2).from_big(long.to_big().add_int(step))
+  expect near.compare(long) == step and long.compare(near) == -step
+}
