@@ -2,14 +2,19 @@
 
 import ./columns { add_row, scaled }
 import ./factorial
-import ./places { Base, Places, Whole, held, is_within, max_column }
+import ./places { Base, Places, Spelling, Whole, held, is_within, max_column }
 import ./sign { sign_of }
+import ./slots { slot_base, value_in }
 
 part proofs/product
 
 // Factorial digits grow with their place, so the sum of more rows than this might not fit in a
 // column. After so many, the sum is tidied before each row is added.
 const max_untidy_rows = 1 << 32
+
+// In a base, it's quicker to multiply big integers than to add more digits than this to each
+// column.
+const max_steps_per_column = 500
 
 // Each column adds up what the rows have in that place, with nothing carried.
 pub spec fn is_long_product(places: Places, columns: [Int], left: [Int], right: [Int]) -> Bool {
@@ -85,6 +90,11 @@ fn power_columns(left: [i128], right: [i128]) -> List<i128> {
   claim every base: Base { is_product(:powers(base), result, left, right) }
   claim every base: Base { is_long_product(:powers(base), result, left, right) }
 
+  steps = i128(left.size) * right.count(digit => digit != 0)
+  if steps > i128(left.size + right.size) * max_steps_per_column {
+    return slot_columns(left, right)
+  }
+
   var total = List<i128>()
   for place, digit in right {
     // The rows so far make the product with the digits so far.
@@ -97,6 +107,24 @@ fn power_columns(left: [i128], right: [i128]) -> List<i128> {
   }
 
   total
+}
+
+// The same columns, from one product of big integers.
+fn slot_columns(left: [i128], right: [i128]) -> List<i128> {
+  proved require is_within(left, 1 << 31), is_within(right, 1 << 31), left.size > 0, right.size > 0
+  claim is_within(result, max_column)
+  claim every base: Base { is_product(:powers(base), result, left, right) }
+  claim every base: Base { is_long_product(:powers(base), result, left, right) }
+
+  size = left.size + right.size - 1
+  spec sums = column_sums(left, right, size)
+  proof sums_are_product(left, right, size)
+  proof sums_multiply(slot_base(), left, right, size)
+  slots.parted(
+    slots.joined(left).mul(slots.joined(right)),
+    size,
+    proof_only(Spelling { digits: sums }),
+  )
 }
 
 // Shifting multiplies each factorial place by a different amount. So each row is made from the one

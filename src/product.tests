@@ -24,3 +24,13 @@ test "that keeps its value" (a: List<i32>, b: List<i32>) {
   product = places.evaluate(left).mul(places.evaluate(right))
   expect places.evaluate(factorial_columns(left, right, each(0, 1, 3))) == product
 }
+
+test "long rows in a base give the columns that adding each row would" {
+  most = each(1, 9, 1 << 31)
+  left = List.filled_by(1100, i => i128(if i < 500 { -most } else { (i * i % 3 - 1) * most }))
+  right = List.filled_by(each(1100, 1500), i => i128(if i % 7 == 3 { -most } else { most }))
+
+  var expected = List<i128>()
+  for place, digit in right { add_row(edit expected, left, digit, place) }
+  expect columns(:powers(10), left, right) == expected
+}

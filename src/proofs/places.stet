@@ -53,7 +53,7 @@ pub proof fn moving_multiplies(base: Base, digits: [Int], count: Int) {
   power_of_sum(base, digits.size - 1, count)
 }
 
-proof fn weight_is_power(base: Base, place: Int) {
+pub proof fn weight_is_power(base: Base, place: Int) {
   claim Places.powers(base).weight(place) == base.power(place)
 
   if place > 0 { weight_is_power(base, place - 1) }

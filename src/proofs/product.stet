@@ -140,3 +140,96 @@ spec fn holds_rows(row: [Int], count: Int, is_overfull: Bool) -> Bool {
     digit.abs() <= if place == 0 { 2 * most } else { most }
   }
 }
+
+// The lowest columns of a long multiplication, which are the same in every base.
+spec fn column_sums(left: [Int], right: [Int], size: Int) -> [Int] {
+  range_list(0, size).map(place => column_sum(:powers(2), left, right, place))
+}
+
+proof fn sum_is_small(base: Base, left: [Int], right: [Int], place: Int) {
+  spec sum = column_sum(:powers(base), left, right, place)
+
+  require is_within(left, 1 << 31), is_within(right, 1 << 31)
+
+  claim sum == column_sum(:powers(2), left, right, place), sum.abs() <= right.size * (1 << 62)
+  claim if place >= left.size + right.size - 1 { sum == 0 }
+
+  if right.size > 0 { sum_is_small(base, left, right[..right.size - 1], place) }
+}
+
+proof fn row_adds(base: Int, sums: [Int], lower: [Int], row: [Int], digit: Int, from: Int) {
+  spec fitted = row[..(sums.size - from).clamp(0, row.size)]
+
+  require from >= 0, sums.size == lower.size
+  require every place, sum in sums { sum == lower[place] + digit * held(row, place - from) }
+
+  claim value_in(base, sums)
+    == value_in(base, lower) + digit * base.power(from) * value_in(base, fitted)
+
+  if sums.size == 0 { return }
+  top = sums.size - 1
+  row_adds(base, sums[..top], lower[..top], row, digit, from)
+  if top >= from { power_of_sum(base, from, top - from) }
+}
+
+proof fn sums_multiply(base: Int, left: [Int], right: [Int], size: Int) {
+  require size >= 0, size >= left.size + right.size - 1
+  claim value_in(base, column_sums(left, right, size))
+    == value_in(base, left) * value_in(base, right)
+
+  top = right.last() else {
+    zeros_are_nothing(base, column_sums(left, right, size))
+    return
+  }
+
+  lower = right[..right.size - 1]
+  sums_multiply(base, left, lower, size)
+  row_adds(
+    base,
+    column_sums(left, right, size),
+    column_sums(left, lower, size),
+    left,
+    top,
+    lower.size,
+  )
+}
+
+proof fn zeros_are_nothing(base: Int, columns: [Int]) {
+  require every column in columns { column == 0 }
+  claim value_in(base, columns) == 0
+}
+
+proof fn values_agree(base: Base, columns: [Int]) {
+  claim Places.powers(base).value(columns) == value_in(base, columns)
+
+  if columns.size == 0 { return }
+  values_agree(base, columns[..columns.size - 1])
+  places.weight_is_power(base, columns.size - 1)
+}
+
+proof fn sums_are_product(left: [Int], right: [Int], size: Int) {
+  spec sums = column_sums(left, right, size)
+
+  require is_within(left, 1 << 31), is_within(right, 1 << 31), right.size <= 1 << 56
+  require size >= 0, size == left.size + right.size - 1
+
+  claim is_within(sums, max_column)
+  claim every base: Base { is_product(:powers(base), sums, left, right) } by {
+    sums_multiply(base, left, right, size)
+    values_agree(base, sums)
+    values_agree(base, left)
+    values_agree(base, right)
+  }
+
+  claim every base: Base { is_long_product(:powers(base), sums, left, right) } by {
+    prove every place: Size {
+      held(sums, place) == column_sum(:powers(base), left, right, place)
+    } by {
+      sum_is_small(base, left, right, place)
+    }
+  }
+
+  prove every place in 0..size { sums[place].abs() <= max_column } by {
+    sum_is_small(2, left, right, place)
+  }
+}
