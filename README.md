@@ -124,15 +124,27 @@ count will do.
 
 ## Sizes
 Tidying, adding, subtracting, comparing and `to_int` take time in proportion to the length, which is
-0.25 s or less for a million digits without spare ones. Multiplying takes the product of the two
-lengths: 10,000 digits by 10,000 take about 0.1 s, or 0.7 s in factorial places. A shift takes as
-long as tidying the digits that it keeps and the zeros that it adds.
+0.25 s or less for a million digits without spare ones. A shift takes as long as tidying the digits
+that it keeps and the zeros that it adds.
 
-Converting takes the square of the length, which is about a second at most for 10,000 digits, but 20 s
-for a million binary ones, and longer for larger digits. `to_big`, `from_big`, `can_write` and
-reporting an `Unwritable` number all convert. If a and b have different places, `add`, `sub` and
-`mul` convert b, and `compare` converts the smaller. So even a short number's shift is slow if its
-answer is long and unwritable: in base 3 with just 1 and 2, shifting 1 by a million takes 12 s to fail.
+Multiplying in factorial or Fibonacci places takes the product of the two lengths: 10,000 digits by
+10,000 take about 0.6 s in the first and 0.1 s in the second. In a base it takes little more than
+their sum, which is 0.4 s and about 400 MB for a million digits by a million, and then the tidying.
+
+Converting takes a little more than in proportion to the length, except into Fibonacci places.
+
+| Conversion | Time |
+|-|-|
+| `to_big` of a million binary, decimal or Fibonacci digits | 0.1 s |
+| `to_big` of a million digits in base 1,000 | 0.2 s |
+| `to_big` of a million digits in factorial places or the largest base | 0.8 s |
+| `from_big` of a million decimal digits, in factorial places, a non-adjacent form or a base without spare digits | 0.3 s |
+| `from_big` in Fibonacci places, which takes the square of the length | 1.5 s for 100,000 decimal digits, and about 150 s for a million |
+
+`convert` takes a `to_big` and a `from_big`, and `can_write` a `from_big`. If a and b have different
+places, `add`, `sub` and `mul` convert b. `compare` converts the smaller, but never a long one into
+Fibonacci places. Reporting an `Unwritable` number takes a `to_big`, so negating a million 7s fails
+in 0.1 s in ordinary decimal. Its message holds the whole number.
 
 `==` on numerals or systems tells unequal ones apart as quickly in a large set as in a small one. But
 to find two equal it reads through their set if you listed it, which takes about 20 ms for each
@@ -217,7 +229,10 @@ These are only tested:
 - The defaults for `max_digit`.
 - Time, under limits that are loose enough for a slow machine, and not the figures under "Sizes".
   Tidying, adding or shifting a million digits gets five seconds in the systems of the first two rows
-  of that section's table. The other timed calls get 20 seconds.
+  of the table of spare digits, and so does reporting an unwritable answer of that length. Converting
+  one gets ten, and a search by `==` among 10,000 numerals gets one. The other timed calls get 20.
+- Memory, only in sets with spare digits. slow/memory.stet holds 100,000 digits to 300 MB, and
+  test/memory.stet holds shorter numbers to 100 MB.
 
 The tests also compare the arithmetic and the shifts with big integers, work out each Working's
 columns from the operands, make each recorded carry by hand, and compare the sparsest spellings with

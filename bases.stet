@@ -389,7 +389,7 @@ pub fn Numeral.to_int(self) -> Int? {
     not Int.min_value() <= @value() <= Int.max_value()
   }
 
-  // Converting takes the square of the length, so a number that won't fit is ruled out first.
+  // Converting a long number is slower than comparing it, so one that won't fit is ruled out first.
   if @compare_int(Int.min_value()) < 0 or @compare_int(Int.max_value()) > 0 { return none }
   @to_big().to_int()
 }

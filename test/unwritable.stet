@@ -55,7 +55,14 @@ fn run_shift(base: Int) {
   })
 }
 
+fn run_message() {
+  sevens = System.partial(10, from_to(0, 9)).from_digits(List.filled(size, 7))
+  message = timed("message", () => ("{sevens.neg().result}") catch e { "{e}" }, 5s)
+  check(message == "these digits can't write -" + "7".repeat(size), "message")
+}
+
 fn main() {
+  run_message()
   for base in [10, 1000] { run_ordinary(base) }
   for base in [3, -1000, 1_000_000] { run_shift(base) }
 }
