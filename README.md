@@ -123,6 +123,12 @@ A count above `max_shift`, which is 1,000,000, fails with `ShiftTooLarge { count
 count will do.
 
 ## Sizes
+**A small number can have a very long spelling.** In base -2 with the digits 1 and 531,442, which is
+within the default limits, 4 has 508,882 digits, and every call on it costs what that length does.
+If you take digits from a user, set a lower limit on them by passing `max_digit`. Keeping the numbers
+small doesn't bound the time, and nor does the limit on shifts: in base 2 with -1,000 to 1,000,
+shifting 1 by a million takes hours.
+
 Tidying, adding, subtracting, comparing and `to_int` take time in proportion to the length, which is
 0.25 s or less for a million digits without spare ones. A shift takes as long as tidying the digits
 that it keeps and the zeros that it adds.

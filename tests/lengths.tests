@@ -55,3 +55,8 @@ test "a long Fibonacci number compares rightly with those next to it in other pl
   near = System.negative(-2).from_big(long.to_big().add_int(step))
   expect near.compare(long) == step and long.compare(near) == -step
 }
+
+test "a small number can have a very long spelling, which a lower limit on digits rules out" {
+  expect System.custom(-2, [1, 531_442]).from_int(4).digits.size == 508_882
+  expect System.custom(-2, [1, 531_442], max_digit: 1000) fails :digit_too_large(531_442)
+}
