@@ -130,11 +130,7 @@ fn Places.span(self, from: Size, count: Size, splits: Splits = max_splits) -> bi
   }
 
   var product = big.Integer.from_int(1)
-  for place in from..from + count {
-    invariant product.value() == @ratio_across(from, place - from)
-
-    product = product.mul_int(@radix(place))
-  }
+  for place in from..from + count { product = product.mul_int(@radix(place)) }
 
   product
 }
@@ -349,7 +345,6 @@ fn Places.spread_above(
       number.value() != 0 and (rest.value() != 0 or columns.last() != 0)
     }
 
-    invariant columns.size >= (old columns).size, @is_small(columns)
     decreases rest.value().abs()
 
     radix = big.Integer.from_int(@radix(columns.size))

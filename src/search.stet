@@ -265,8 +265,6 @@ fn Trail.with_top_packed(self) -> Trail {
 
   var digits = List<i32>(), rest = self
   while digits.size < stretch and rest is :digit(digit, lower) {
-    invariant rest.digits() + digits.reversed() == @digits()
-
     digits.push(digit)
     rest = lower.value
   }

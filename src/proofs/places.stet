@@ -346,7 +346,6 @@ proof fn Places.padding_stays_plain(self, digits: [Int], padded: [Int], sign: In
   prove every size in digits.size..end + 1 {
     @value(padded[..size]) == @value(digits) and @weight(digits.size).abs() <= @weight(size).abs()
   } by {
-    @leading_zeros(padded[..size], digits.size)
     @weight_grows(digits.size, size)
   }
 }

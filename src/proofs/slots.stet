@@ -14,8 +14,6 @@ proof fn slot_worth(at: Int) {
   claim big.place_value(4 * at + 2) == (1 << 64) * slot_base().power(at)
 
   if at > 0 { slot_worth(at - 1) }
-  big.limb_place_value(2 * at)
-  if at > 0 { big.limb_place_value(2 * at - 1) }
 }
 
 proof fn slot_adds(limbs: [u64], lower: u64, upper: u64) {
@@ -24,9 +22,7 @@ proof fn slot_adds(limbs: [u64], lower: u64, upper: u64) {
     == big.limbs_value(limbs) + (lower + (1 << 64) * upper) * slot_base().power(limbs.size / 2)
 
   slot_worth(limbs.size / 2)
-  big.value_after_push(limbs, lower)
   big.value_after_push(limbs + [lower], upper)
-  prove limbs + [lower, upper] == limbs + [lower] + [upper]
 }
 
 // With the bias, each slot holds a digit of its base, so together they're less than the next slot.
