@@ -2,7 +2,7 @@
 // report.
 import bases { Numeral, ShiftTooLarge, System, Unwritable }
 import big
-import ./helpers/checks { check, from_to, timed }
+import ../test/helpers/checks { check, from_to, timed }
 
 const size = 1_000_000
 

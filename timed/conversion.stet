@@ -2,7 +2,7 @@
 import bases { Numeral, System }
 import big
 import random
-import ./helpers/checks { check, from_to, timed }
+import ../test/helpers/checks { check, from_to, timed }
 
 const size = 1_000_000
 const limit = 10s
