@@ -152,9 +152,10 @@ places, `add`, `sub` and `mul` convert b. `compare` converts the smaller, but ne
 Fibonacci places. Reporting an `Unwritable` number takes a `to_big`, so negating a million 7s fails
 in 0.1 s in ordinary decimal. Its message holds the whole number.
 
-`==` on numerals or systems tells unequal ones apart as quickly in a large set as in a small one. But
-to find two equal it reads through their set if you listed it, which takes about 20 ms for each
-million digits in the set, or 40 ms with spare digits. `compare` never does.
+`==` on numerals or systems tells unequal ones apart as quickly in a large set as in a small one,
+unless two sets happen to share a 64-bit fingerprint. But to find two equal it reads through their
+set if you listed it, which takes about 20 ms for each million digits in the set, or 40 ms with
+spare digits. `compare` never does.
 
 A base is at most 2,147,483,647 either side of zero. In `custom` and `partial`, a digit is at most a
 million either side, since checking a set visits every integer up to twice its largest digit. Pass
@@ -183,9 +184,11 @@ so use `non_adjacent` and don't list its digits.
 
 Tidying those takes about 100 MB or less. In some sets, such as base 2 with -1, 1 and 998, every
 carry needs digits of its own, which take a few bits each. There 100,000 digits take 80 MB and 35 s,
-and with -998 as well, 140 MB and 80 s. Both grow with the length. In `sparse` and `partial_sparse`, a digit is at most 1,000 either side of zero, unless you
-pass a larger `max_digit`. The cost goes on growing: base 2 with -1, 0, 1 and 999,999 takes 35 s and
-1 GB to spell a 63-bit number.
+and with -998 as well, 140 MB and 80 s. Time and memory both grow in proportion to the length.
+
+In `sparse` and `partial_sparse`, a digit is at most 1,000 either side of zero, unless you pass a
+larger `max_digit`. The cost goes on growing: base 2 with -1, 0, 1 and 999,999 takes 35 s and 1 GB
+to spell a 63-bit number.
 
 ## What's proved
 These hold for every system and every length:
