@@ -1,7 +1,8 @@
 // Runs each operation on long numbers, checks its answer and its time, and prints that time.
 import bases { Numeral, System, find_unwritable }
 import random
-import ./helpers/checks { check, from_to, time_limit, timed }
+import ./helpers/checks { check, time_limit, timed }
+import ./helpers/samples { from_to }
 
 const linear_size = 1_000_000
 const quadratic_size = 10_000

@@ -1,5 +1,6 @@
-import bases { Numeral, System, Unwritable, Working }
+import bases { Numeral, System, Working }
 import big
+import ../test/helpers/samples { decimal, unwritable }
 import ./model { Sample }
 
 fn numeral(sample: Sample, digits: [Int]) -> Numeral { sample.system().tidy(digits).result }
@@ -47,15 +48,13 @@ test "a sum shows its columns and carries" {
 }
 
 test "a difference shows its borrows" {
-  decimal = System.partial(10, [0, 1, 2, 3, 4, 5, 6, 7, 8, 9])
-  difference = decimal.from_int(503).sub(decimal.from_int(78))
+  difference = decimal().from_int(503).sub(decimal().from_int(78))
   expect difference.columns == [-5, -7, 5] and difference.carries == [0, -1, -1]
   expect difference.result.digits == [5, 2, 4]
 }
 
 test "a product shows the columns of its long multiplication" {
-  decimal = System.partial(10, [0, 1, 2, 3, 4, 5, 6, 7, 8, 9])
-  product = decimal.from_int(47).mul(decimal.from_int(36))
+  product = decimal().from_int(47).mul(decimal().from_int(36))
   expect product.columns == [42, 45, 12, 0] and product.carries == [0, 4, 4, 1]
 
   // 5 is 21 and 10 is 120, so 5 × 5 has the columns of 21 + 2 × 120.
@@ -119,12 +118,10 @@ test "long numbers that differ by 1 are told apart" (sample: Sample, digits: Lis
 test "a partial system only fails if the answer can't be written" {
   binary = System.partial(2, [0, 1])
   (two, five) = (binary.from_int(2), binary.from_int(5))
-  expect two.sub(five) fails Unwritable { number: big.Integer.from_int(-3) }
+  expect two.sub(five) fails unwritable(-3)
   expect two.compare(five) == -1
   expect five.add(System.fibonacci().from_int(-3)).result == two
 }
-
-fn unwritable(number: Int) -> Unwritable { Unwritable { number: big.Integer.from_int(number) } }
 
 test "each call that fails names the answer that it couldn't write" {
   cantor = System.partial(3, [0, 2])

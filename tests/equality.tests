@@ -1,7 +1,6 @@
 // What == on numerals finds, and that it finds it without reading through a large digit set.
 import bases { System }
-
-fn from_to(low: Int, high: Int) -> List<Int> { List.filled_by(high - low + 1, i => low + i) }
+import ../test/helpers/samples { from_to }
 
 test "a digit is equal only in the same set, though it compares as the same number in any" {
   digits = from_to(0, 999_999)

@@ -1,10 +1,9 @@
 import bases { Numeral, ShiftTooLarge, System, Unwritable }
 import big
+import ../test/helpers/samples { decimal }
 import ./model { Sample }
 
 fn described(numeral: Numeral) -> Text { "{numeral} is {numeral.to_big()}" }
-
-fn decimal() -> System { System.partial(10, [0, 1, 2, 3, 4, 5, 6, 7, 8, 9]) }
 
 test "in base -2, each place changes the sign" {
   seven = System.negative(-2).from_int(7)

@@ -1,14 +1,11 @@
 import bases { BadSystem, NotStandard, System, Unwritable, find_unwritable, read_digits }
 import big
+import ../test/helpers/samples { decimal, from_to, unwritable }
 import ./sparsest_model { best_spelling, nonzeros, wins }
 
 fn spelled(system: System, numbers: [Int]) -> List<Text> {
   numbers.map(number => "{system.from_int(number)}")
 }
-
-fn unwritable(number: Int) -> Unwritable { Unwritable { number: big.Integer.from_int(number) } }
-
-fn from_to(low: Int, high: Int) -> List<Int> { List.filled_by(high - low + 1, i => low + i) }
 
 test "known spellings in base 2 with -1, 0 and 1" {
   system = System.sparse(2, [-1, 0, 1])
@@ -67,7 +64,7 @@ test "any base that's allowed will do, and no other" {
 test "a set without spare digits gives the same system as custom or partial" {
   expect System.sparse(3, [0, 1, -7]) == System.custom(3, [0, 1, -7])
   expect System.sparse(-2, [1, 2]) == System.custom(-2, [1, 2])
-  expect System.partial_sparse(10, from_to(0, 9)) == System.partial(10, from_to(0, 9))
+  expect System.partial_sparse(10, from_to(0, 9)) == decimal()
 }
 
 test "the two forms give the same system, however the digits are listed" {

@@ -1,9 +1,9 @@
-import bases { System, Unwritable }
-import big
+import bases { System }
+import ../test/helpers/samples { decimal, unwritable }
 import ./model { Sample }
 
 test "decimal carries are the ones taught at school" {
-  working = System.partial(10, [0, 1, 2, 3, 4, 5, 6, 7, 8, 9]).tidy([25, 9, 9])
+  working = decimal().tidy([25, 9, 9])
   expect working.result.digits == [5, 1, 0, 1]
   expect working.columns == [25, 9, 9, 0]
   expect working.carries == [0, 2, 1, 1]
@@ -56,5 +56,5 @@ test "so does tidying the fullest digits there are" {
 
 test "digits whose carry never ends are reported with their value" {
   binary = System.partial(2, [0, 1])
-  expect binary.tidy([1, 0, -1]) fails Unwritable { number: big.Integer.from_int(-3) }
+  expect binary.tidy([1, 0, -1]) fails unwritable(-3)
 }

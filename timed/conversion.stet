@@ -2,7 +2,8 @@
 import bases { Numeral, System }
 import big
 import random
-import ../test/helpers/checks { check, from_to, timed }
+import ../test/helpers/checks { check, timed }
+import ../test/helpers/samples { decimal }
 
 const size = 1_000_000
 const limit = 10s
@@ -10,12 +11,11 @@ const limit = 10s
 fn lone_one(system: System) -> Numeral { system.from_int(1).shift(size) }
 
 fn run_known_answers() {
-  decimal = System.partial(10, from_to(0, 9))
-  sevens = decimal.from_digits(List.filled(size, 7))
+  sevens = decimal().from_digits(List.filled(size, 7))
   ternary = timed("to balanced ternary", () => sevens.convert(System.balanced(3)), limit)
   check(ternary.digits.size == 2_095_904, "length")
   check(ternary.digits.first_items(5).reversed() == [-1, -1, 1, -1, 1], "lowest digits")
-  check(timed("and back", () => ternary.convert(decimal), limit) == sevens, "round trip")
+  check(timed("and back", () => ternary.convert(decimal()), limit) == sevens, "round trip")
 
   factorial = timed("factorial 1", () => lone_one(System.factorial()).to_big(), limit)
   check(factorial.magnitude.bit_length() == 18_488_905, "factorial")

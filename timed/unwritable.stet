@@ -2,7 +2,8 @@
 // report.
 import bases { Numeral, ShiftTooLarge, System, Unwritable }
 import big
-import ../test/helpers/checks { check, from_to, timed }
+import ../test/helpers/checks { check, timed }
+import ../test/helpers/samples { decimal, from_to, ordinary }
 
 const size = 1_000_000
 
@@ -24,7 +25,7 @@ fn repeated(digit: Int, base: Int, count: Size) -> big.Integer {
 
 fn run_ordinary(base: Int) {
   Console.print("ordinary base {base}")
-  system = System.partial(base, from_to(0, base - 1))
+  system = ordinary(base)
   sevens = system.from_digits(List.filled(size, 7))
   negated = repeated(-7, base, size)
   check_fails("neg", negated, () => sevens.neg().result)
@@ -56,7 +57,7 @@ fn run_shift(base: Int) {
 }
 
 fn run_message() {
-  sevens = System.partial(10, from_to(0, 9)).from_digits(List.filled(size, 7))
+  sevens = decimal().from_digits(List.filled(size, 7))
   message = timed("message", () => ("{sevens.neg().result}") catch e { "{e}" }, 5s)
   check(message == "these digits can't write -" + "7".repeat(size), "message")
 }

@@ -16,5 +16,3 @@ pub fn timed<T: Owned, E>(what: Str, work: fn() -> T fails E, limit: Duration = 
 pub fn check(holds: Bool, what: Str) {
   if not holds { panic("wrong {what}") }
 }
-
-pub fn from_to(low: Int, high: Int) -> List<Int> { List.filled_by(high - low + 1, i => low + i) }
