@@ -90,6 +90,14 @@ test "a set without 0 spells the answer in its own digits, or names it if it can
   }
 }
 
+test "a set with spare digits but no 0 may shift down where it can't shift up" {
+  system = System.partial_sparse(2, [-1, 1])
+  (three, five) = (system.from_int(3), system.from_int(5))
+  expect "{three}" == "11" and "{five}" == "11(-1)"
+  expect three.shift(1) fails Unwritable { number: big.Integer.from_int(6) }
+  expect "{five.shift(-1)}" == "11"
+}
+
 fn expect_as_modeled(sample: Sample, number: Numeral, count: Int) {
   expect sample.spells(number.shift(count), sample.moved_worth(number.digits, count))
 }

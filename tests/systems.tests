@@ -1,5 +1,6 @@
 import bases { BadSystem, System, Unwritable, find_unwritable }
 import big
+import ../test/helpers/samples { from_to }
 import ./model { Sample }
 
 test "known spellings" {
@@ -33,6 +34,16 @@ test "converting there and back is exact" (from: Sample, to: Sample, factors: Li
   expect converted.to_big() == number and converted.convert(from.system()) == numeral
 }
 
+// The longer of these is the first that's converted back in two halves.
+test "one less than a long factorial fills every place, and converts back" {
+  size = each(1024, 1025)
+  var factorial = big.Integer.from_int(1)
+  for factor in 2..=size + 1 { factorial = factorial.mul_int(factor) }
+
+  numeral = System.factorial().from_big(factorial.sub_int(1))
+  expect numeral.digits == from_to(1, size) and numeral.to_big() == factorial.sub_int(1)
+}
+
 test "a number beyond an Int has no to_int" {
   system = each(Sample.all).system()
   expect system.from_big(big.Integer.from_int(Int.max_value()).add_int(1)).to_int() is none
@@ -49,7 +60,7 @@ test "a base that can't work is refused" {
 }
 
 test "a digit set that can't write some number is reported with that number" {
-  expect System.custom(10, [0, 1, 2, 3, 4, 5, 6, 7, 8, 9]) fails :cannot_write(-1)
+  expect System.custom(10, from_to(0, 9)) fails :cannot_write(-1)
   expect System.custom(3, [-1, 0, 4]) fails :cannot_write(-2)
   expect System.custom(4, [-1, 0, 1]) fails :cannot_write(2)
   expect System.custom(2, [0, 1, 2]) fails :cannot_write(-1)
@@ -118,6 +129,23 @@ test "the order of a set's digits, and any repeats, make no difference" {
 test "a custom system isn't a built-in one, though their numerals compare" {
   (custom, built_in) = (System.custom(-2, [0, 1]).from_int(5), System.negative(-2).from_int(5))
   expect custom.digits == built_in.digits and custom != built_in and custom.compare(built_in) == 0
+}
+
+fn similar_systems() -> List<System> {
+  [
+    System.balanced(3),
+    System.balanced(-3),
+    System.custom(3, [-1, 0, 1]),
+    System.negative(-3),
+    System.factorial(),
+    System.fibonacci(),
+  ]
+}
+
+test "a system is the same as one made in the same way, and not as one that's only similar" {
+  for i, one in similar_systems() {
+    for j, other in similar_systems() { expect (one == other) == (i == j) }
+  }
 }
 
 test "repeating a set's digits doesn't slow its check" {
