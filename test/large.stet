@@ -5,7 +5,10 @@ import ./helpers/checks { check, time_limit, timed }
 import ./helpers/samples { from_to }
 
 const linear_size = 1_000_000
-const quadratic_size = 10_000
+
+// A product in factorial or Fibonacci places takes the square of the length, and so does converting
+// into Fibonacci places. timed/ has other products and conversions at a million digits.
+const shorter_size = 10_000
 
 // What's promised for tidying or adding a million digits in the best-known sets with spare digits.
 const promised_limit = 5s
@@ -39,10 +42,10 @@ fn run_linear(system: System, limit: Duration) {
   check(lowered == system.tidy(a.digits[half..]).result, "upper half")
 }
 
-fn run_quadratic(system: System) {
-  a = system.tidy(random_digits(quadratic_size, 3)).result
-  b = system.tidy(random_digits(quadratic_size, 4)).result
-  product = timed("mul {quadratic_size} digits", () => a.mul(b).result)
+fn run_mul_and_convert(system: System) {
+  a = system.tidy(random_digits(shorter_size, 3)).result
+  b = system.tidy(random_digits(shorter_size, 4)).result
+  product = timed("mul {shorter_size} digits", () => a.mul(b).result)
   check(product.to_big() == a.to_big().mul(b.to_big()), "product")
 
   back = timed("convert and back", () => a.convert(System.balanced(7)).convert(system))
@@ -59,7 +62,7 @@ fn run_spare_digits() {
   for (name, system) in systems {
     Console.print(name)
     run_linear(system, promised_limit)
-    run_quadratic(system)
+    run_mul_and_convert(system)
   }
 
   Console.print("the most spare digits")
@@ -108,7 +111,7 @@ fn main() {
   for (name, system) in systems {
     Console.print(name)
     run_linear(system, time_limit)
-    run_quadratic(system)
+    run_mul_and_convert(system)
   }
 
   run_spare_digits()
@@ -124,6 +127,9 @@ fn main() {
   check(timed("gap", () => find_unwritable(2, [0, -999_983, 1_000_000])) == 999_983, "gap")
 
   // 2 is a primitive root of this prime, so the carry takes 999,978 values before it repeats.
-  sparse = System.partial(2, [0, 999_979])
-  check(timed("long circle", () => sparse.from_int(1).to_int() catch _ { none }) is none, "circle")
+  circling = System.partial(2, [0, 999_979])
+  check(
+    timed("long circle", () => circling.from_int(1).to_int() catch _ { none }) is none,
+    "circle",
+  )
 }

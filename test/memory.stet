@@ -1,19 +1,12 @@
 // Spells long numbers in sets with spare digits, under a limit on memory.
-import bases { Numeral, System }
+import bases { System }
 import big
 import random
-import tasks
-import ./helpers/checks { check }
-
-fn within(megabytes: Int, what: Str, work: fn() -> Numeral) -> Numeral {
-  tasks.isolated(limits: tasks.Limits { memory: megabytes << 20 }, work) catch _ {
-    panic("{what} took over {megabytes} MB")
-  }
-}
+import ./helpers/checks { check, within_memory }
 
 fn run_known_shift() {
   one = System.partial_sparse(2, [-1, 1, 998]).from_int(1)
-  power = within(100, "a shift by 10,000", () => one.shift(10_000) catch e { panic("{e}") })
+  power = within_memory(100, "a shift by 10,000", () => one.shift(10_000))
   check(power.to_big() == big.Integer.from_int(2).pow(10_000), "power")
   check(power.digits.size == 9991, "length")
   check(power.digits.last_items(8).reversed() == [998, 1, 1, 1, 1, 1, 998, 998], "top digits")
@@ -37,8 +30,7 @@ fn run_drawn_set(seed: u64) {
   columns = List.filled_by(size, place => pattern[place % period])
 
   what = "tidying {size} digits in base {base} with {digits}"
-  Console.print(what)
-  tidy = within(100, what, () => system.tidy(columns).result catch e { panic("{e}") })
+  tidy = within_memory(100, what, () => system.tidy(columns).result)
   check(tidy.digits.all(digit => digits.has(digit)), "digits")
 
   var worth = big.Integer.from_int(0)
