@@ -5,7 +5,7 @@ test "each place carries at its own limit" {
   expect tidy([2, 2, 3, 4]) == [0, 0, 0, 0, 1]
 }
 
-test "a negative column borrows" {
+test "a negative factorial column borrows" {
   expect tidy([-1, 0, 0, 0, 1]) == [1, 2, 3, 4]
   expect tidy([-2, 1]) == []
 }

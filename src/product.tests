@@ -18,7 +18,10 @@ test "a factorial product's sum is tidied once it has too many rows" {
   expect factorial_columns([1, 2, 3], [1, 2, 3], 2) == [1, 0, 12, 4, 3]
 }
 
-test "that keeps its value" (a: List<i32>, b: List<i32>) {
+test "tidying a factorial product's sum along the way keeps its value" (
+  a: List<i32>,
+  b: List<i32>,
+) {
   places = Places.factorials
   (left, right) = (a.map(digit => i128(digit)), b.map(digit => i128(digit)))
   product = places.evaluate(left).mul(places.evaluate(right))

@@ -8,12 +8,12 @@ test "the spelling with the fewest nonzero digits wins" {
   expect spelled(2, [-1, 0, 1], 0) == []
 }
 
-test "then the one with the lowest 0, even if it's longer" {
+test "of two spellings as sparse, the one with the lowest 0 wins, even if it's longer" {
   expect spelled(2, [-1, 0, 1], 3) == [-1, 0, 1]
   expect spelled(2, [0, 1, 2], 2) == [0, 1]
 }
 
-test "then the one whose highest differing digit is nearer zero, or else positive" {
+test "with the same zeros, the highest differing digit wins if nearer zero, or else positive" {
   expect spelled(2, [-1, 1, 2], 3) == [1, 1]
   expect spelled(2, [-5, -2, 2, 3], -1) == [-5, 2]
 }
@@ -39,14 +39,14 @@ test "columns that cancel leave no leading digits, even in a set without 0" {
   expect tidy(SpareSet(2, [-1, 1, 2]), cancelling) == []
 }
 
-test "very full columns are carried" {
+test "very full columns are carried in a set with spare digits" {
   base: Base = each(2, -2)
   columns = List.filled(3, each(-1, 1) * max_column)
   digits = tidy(SpareSet(base, [-1, 0, 1]), columns) else panic("it writes every integer")
   expect Places.powers(base).evaluate(digits) == Places.powers(base).evaluate(columns)
 }
 
-test "the order of a set's digits, and any repeats, make no difference" {
+test "the order of a spare set's digits, and any repeats, make no difference" {
   expect SpareSet(2, [1, 0, -1, 1]) == SpareSet(2, [-1, 0, 1])
   expect SpareSet(2, [3, 0, -1]) != SpareSet(2, [-1, 0, 1])
 }

@@ -80,13 +80,22 @@ test "the columns of small numbers come from their digits" {
   }
 }
 
-test "so do the columns of long numbers" (sample: Sample, a: List<i8>, b: List<i8>) {
+test "the columns of long numbers come from their digits" (
+  sample: Sample,
+  a: List<i8>,
+  b: List<i8>,
+) {
   left = numeral(sample, a.first_items(30).map(digit => Int(digit)))
   right = numeral(sample, b.first_items(30).map(digit => Int(digit)))
   expect_own_columns(sample, left, sample, right)
 }
 
-test "and those of numbers in two systems" (left: Sample, right: Sample, a: Int, b: Int) {
+test "the columns of numbers in two systems come from their digits" (
+  left: Sample,
+  right: Sample,
+  a: Int,
+  b: Int,
+) {
   expect_own_columns(left, numeral(left, [a, b]), right, numeral(right, [b, a]))
 }
 

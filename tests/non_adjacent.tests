@@ -1,12 +1,12 @@
 import bases { BadSystem, NotStandard, System, read_digits }
 
-test "known spellings at width 2" {
+test "the non-adjacent form of width 2 gives the known spellings" {
   system = System.non_adjacent(2)
   expect [3, -7, 11, 255].map(number => "{system.from_int(number)}")
     == ["10(-1)", "(-1)001", "10(-1)0(-1)", "10000000(-1)"]
 }
 
-test "known spellings at greater widths" {
+test "wider non-adjacent forms give the known spellings" {
   expect "{System.non_adjacent(3).from_int(23)}" == "300(-1)"
   expect "{System.non_adjacent(4).from_int(23)}" == "10007"
   expect "{System.non_adjacent(4).from_int(1_122_334_455)}" == "10000100070000500070007000(-1)0007"
@@ -25,7 +25,7 @@ test "adjacent nonzero digits are refused, and tidying mends them" {
   expect "{working.result}" == "100(-1)" and working.carries == [0, 1, 1, 1]
 }
 
-test "a product shows its columns and carries" {
+test "a non-adjacent product shows its columns and carries" {
   seven = System.non_adjacent(2).from_int(7)
   product = seven.mul(seven)
   expect "{product.result}" == "10(-1)0001"
@@ -60,11 +60,13 @@ test "small numbers get the spelling that a search finds, with its nonzero digit
   for number in -300..=300 { expect_sparsest_and_spaced(width, [number]) }
 }
 
-test "so do any columns" (columns: List<Int>) {
+test "any columns get the spelling that a search finds, with its nonzero digits apart" (
+  columns: List<Int>,
+) {
   expect_sparsest_and_spaced(each(2..=8), columns.first_items(20))
 }
 
-test "it isn't the same system as one that's made from its digits" {
+test "a non-adjacent form isn't the same system as one that's made from its digits" {
   (built_in, own) = (System.non_adjacent(2), searching(2))
   expect built_in == System.non_adjacent(2) and built_in != System.non_adjacent(3)
   expect built_in != own and built_in.from_int(5).compare(own.from_int(5)) == 0

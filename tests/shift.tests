@@ -5,7 +5,7 @@ import ./model { Sample }
 
 fn described(numeral: Numeral) -> Text { "{numeral} is {numeral.to_big()}" }
 
-test "in base -2, each place changes the sign" {
+test "in base -2, each place of a shift changes the sign" {
   seven = System.negative(-2).from_int(7)
   expect "{seven}" == "11011"
   expect described(seven.shift(1)) == "110110 is -14"
@@ -43,7 +43,7 @@ test "a non-adjacent form shifts both ways" {
   expect described(number.shift(-1)) == "1000 is 8"
 }
 
-test "a count of 0 changes nothing, and dropping every digit leaves zero" {
+test "a shift by 0 changes nothing, and dropping every digit leaves zero" {
   negabinary = System.negative(-2)
   seven = negabinary.from_int(7)
   expect seven.shift(0) == seven
@@ -59,7 +59,7 @@ test "a shift goes up a million places, and back" {
   expect far.shift(1).digits.size == 1_000_002
 }
 
-test "a count above a million is refused by name, even for zero" {
+test "a shift above a million is refused with its count, even for zero" {
   (number, count) = (System.negative(-2).from_int(each(1, 0)), each(1_000_001, Int.max_value()))
   expect number.shift(count) fails ShiftTooLarge { count }
   expect "{ShiftTooLarge { count }}"
@@ -110,7 +110,11 @@ test "small numbers shift to the standard spelling of what their moved digits ar
   }
 }
 
-test "so do long ones" (sample: Sample, digits: List<Int>, count: i8) {
+test "long numbers shift to the standard spelling of their moved digits" (
+  sample: Sample,
+  digits: List<Int>,
+  count: i8,
+) {
   expect_as_modeled(sample, sample.system().tidy(digits.first_items(30)).result, count)
 }
 

@@ -7,7 +7,7 @@ fn spelled(system: System, numbers: [Int]) -> List<Text> {
   numbers.map(number => "{system.from_int(number)}")
 }
 
-test "known spellings in base 2 with -1, 0 and 1" {
+test "base 2 with -1, 0 and 1 gives the known spellings" {
   system = System.sparse(2, [-1, 0, 1])
   expect spelled(system, [3, -7, 11, 255]) == ["10(-1)", "(-1)001", "10(-1)0(-1)", "10000000(-1)"]
 }
@@ -20,7 +20,7 @@ test "a spelling that isn't the standard one is refused, and tidying mends it" {
   expect "{working.result}" == "100(-1)" and working.carries == [0, 1, 1, 1]
 }
 
-test "known spellings in base 10 with -6 to 6, and in a negative base" {
+test "base 10 with -6 to 6, and a negative base with spare digits, give the known spellings" {
   expect spelled(System.sparse(10, from_to(-6, 6)), [7, 15, -15, 96, 955, 1995])
     == ["1(-3)", "15", "(-1)(-5)", "10(-4)", "10(-4)(-5)", "200(-5)"]
   expect spelled(System.sparse(-2, [-1, 0, 1]), [6]) == ["(-1)010"]
@@ -42,7 +42,7 @@ test "a set with spare digits needn't have 0" {
   expect spelled(System.sparse(2, [-5, -2, 2, 3]), [-1]) == ["2(-5)"]
 }
 
-test "its digits are limited to 1,000, unless that's raised" {
+test "sparse and partial_sparse limit digits to 1,000, unless that's raised" {
   expect System.sparse(2, [-1, 0, 1, 1001]) fails :digit_too_large(1001)
   expect System.partial_sparse(2, [-1001, 0, 1]) fails :digit_too_large(-1001)
   expect System.partial_sparse(2, [0, 1001]) fails :digit_too_large(1001)
@@ -50,7 +50,7 @@ test "its digits are limited to 1,000, unless that's raised" {
   expect spelled(System.sparse(2, [-1, 0, 1, 1001], max_digit: 1001), [2002]) == ["(1001)0"]
 }
 
-test "any base that's allowed will do, and no other" {
+test "sparse and partial_sparse take any base that's allowed, and no other" {
   base = each(-1, 0, 1, 2_147_483_648, Int.min_value())
   expect System.sparse(base, [-1, 0, 1]) fails BadSystem.base_out_of_range(base)
   expect System.partial_sparse(base, [-1, 0, 1]) fails BadSystem.base_out_of_range(base)
@@ -67,7 +67,7 @@ test "a set without spare digits gives the same system as custom or partial" {
   expect System.partial_sparse(10, from_to(0, 9)) == decimal()
 }
 
-test "the two forms give the same system, however the digits are listed" {
+test "sparse and partial_sparse give the same system, however the digits are listed" {
   expect System.sparse(2, [1, 0, -1, 1]) == System.partial_sparse(2, [-1, 0, 1])
 }
 
@@ -100,7 +100,12 @@ test "every set of a few small digits spells small numbers as the model does" {
 
 type Digit = Int where -20 <= it <= 20
 
-test "so do other sets, with longer numbers" (a: Digit, b: Digit, c: Digit, columns: List<i8>) {
+test "drawn sets of spare digits spell longer numbers as the model does" (
+  a: Digit,
+  b: Digit,
+  c: Digit,
+  columns: List<i8>,
+) {
   (base, one_more) = (each(-3, -2, 2, 4), each(0, 1))
   digits: List<Int> = [a, b, c, a + base, one_more]
   expect_as_modeled(base, digits, columns.first_items(20).map(column => Int(column)))

@@ -3,7 +3,7 @@ import big
 import ../test/helpers/samples { from_to }
 import ./model { Sample }
 
-test "known spellings" {
+test "negative, balanced, factorial and Fibonacci systems give the known spellings" {
   expect System.negative(-2).from_int(6).digits == [0, 1, 0, 1, 1]
   expect System.negative(-10).from_int(-15).digits == [5, 2]
   expect System.balanced(3).from_int(8).digits == [-1, 0, 1]

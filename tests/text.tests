@@ -62,7 +62,7 @@ test "from_digits takes long spellings with leading zeros" (sample: Sample, digi
   expect sample.system().from_digits(numeral.digits + [0, 0]) == numeral
 }
 
-test "its table has a column for each place, even above the result's digits" {
+test "a working's table has a column for each place, even above the result's digits" {
   ternary = System.balanced(3)
   difference = ternary.from_int(5).sub(ternary.from_int(4))
   expect "{difference}".lines().map(line => line.words().list().join(" "))

@@ -41,14 +41,14 @@ test "tidying keeps the value, and its carries lead to the digits" (
   expect_tidied(sample, digits)
 }
 
-test "so does tidying every short list of small digits" {
+test "tidying every short list of small digits keeps its value, and shows its carries" {
   sample = each(Sample.all)
   for code in 0..7.pow(3) {
     expect_tidied(sample, List.filled_by(3, place => code / 7.pow(place) % 7 - 3))
   }
 }
 
-test "so does tidying the fullest digits there are" {
+test "tidying the fullest digits there are keeps their value, and shows the carries" {
   extremes = [Int.min_value(), Int.max_value()]
   (even, odd) = (each(extremes), each(extremes))
   expect_tidied(each(Sample.all), List.filled_by(150, i => if i % 2 == 0 { even } else { odd }))
