@@ -3,7 +3,8 @@
 // Only one list of carries leads from given columns to given digits. So it's read off afterward, in
 // the same way for every system, and the passes that tidy don't have to keep it.
 
-import ./places { Places, below_second_place, held, is_steady, is_within, max_column }
+import ./places { Places, held, is_within, max_column }
+import ./window { below_second_place, is_steady }
 
 part proofs/carries
 

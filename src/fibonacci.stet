@@ -5,11 +5,9 @@
 // top, which leaves a 1 wherever what remains can pay for it, and trades the rest downward.
 
 import ./columns { drop_leading_zeros, largest }
-import ./places {
-  Places, below_second_place, is_steady, is_within, window_outweighs, max_column, window_moves_down,
-  with_window,
-}
+import ./places { Places, is_within, max_column }
 import ./sign { fibonacci_sign }
+import ./window { below_second_place, is_steady, window_moves_down, window_outweighs, with_window }
 
 pub spec fn is_standard(digits: [Int]) -> Bool { digits.last() != 0 and has_lone_ones(digits) }
 

@@ -4,6 +4,7 @@
 // may be overfull or negative. Columns are i128s, so that a product's have room.
 
 import big
+import ./window { with_window }
 
 part proofs/places
 
@@ -180,22 +181,6 @@ fn plus(number: big.Integer, column: i128) -> big.Integer {
   } else {
     number.add(big.Integer.from_i128(column))
   }
-}
-
-// What Fibonacci columns are worth with two more amounts: one in the place just above them, and one
-// in their own top place.
-pub spec fn with_window(columns: [Int], above: Int, on_top: Int) -> Int {
-  Places.fibonacci.value(columns)
-    + above * Places.fibonacci.weight(columns.size)
-    + on_top * Places.fibonacci.weight(columns.size - 1)
-}
-
-// Why such a window doesn't overflow. Moving it down a place shrinks 2 × above - 3 × on_top by a
-// third, unless its two amounts are both large and of one sign, and then it outweighs the columns.
-pub spec fn is_steady(above: Int, on_top: Int) -> Bool {
-  (2 * above - 3 * on_top).abs() <= 14 * max_column
-    and above.abs() <= 18 * max_column
-    and on_top.abs() <= 18 * max_column
 }
 
 // What Fibonacci columns are worth, and what they would be one place lower. Between them, the two

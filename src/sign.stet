@@ -4,7 +4,8 @@
 // until it has either grown too large for them or reached the bottom.
 
 import ./columns { largest }
-import ./places { Places, is_steady, is_within, max_column, window_outweighs, with_window }
+import ./places { Places, is_within, max_column }
+import ./window { is_steady, window_outweighs, with_window }
 
 // Returns -1, 0 or 1.
 pub fn sign_of(places: Places, columns: [i128]) -> Int {

@@ -59,12 +59,6 @@ pub proof fn weight_is_power(base: Base, place: Int) {
   if place > 0 { weight_is_power(base, place - 1) }
 }
 
-pub proof fn window_moves_down(columns: [Int], above: Int, on_top: Int) {
-  require columns.size > 0
-  claim with_window(columns, above, on_top)
-    == with_window(columns[..columns.size - 1], above + on_top + columns[columns.size - 1], above)
-}
-
 pub proof fn Places.weight_sign(self, place: Int) {
   require place >= 0
   claim (@weight(place) < 0) == (self is :powers(base) and base < 0 and place % 2 == 1)
@@ -97,23 +91,6 @@ pub proof fn Places.top_outweighs(self, columns: [Int], amount: Int, bound: Int)
   @below_next_place(columns[..place], bound)
   prove (top * @weight(place)).abs() <= bound * @weight(place).abs()
   prove (amount * @weight(columns.size)).abs() == (amount * radix).abs() * @weight(place).abs()
-}
-
-pub proof fn below_second_place(columns: [Int], bound: Int) {
-  require bound >= 0, every column in columns { -bound <= column <= bound }
-  claim Places.fibonacci.value(columns).abs()
-    <= bound * (Places.fibonacci.weight(columns.size + 1) - 2)
-
-  top = columns.last() else return
-  weight = Places.fibonacci.weight(columns.size - 1)
-  below_second_place(columns[..columns.size - 1], bound)
-  prove (top * weight).abs() <= bound * weight
-}
-
-pub proof fn window_outweighs(columns: [Int], above: Int, on_top: Int, bound: Int) {
-  require bound >= 0, every column in columns { -bound <= column <= bound }
-  claim if above > bound and on_top > bound { with_window(columns, above, on_top) > 0 }
-  claim if above < -bound and on_top < -bound { with_window(columns, above, on_top) < 0 }
 }
 
 // Each digit is as large as it could be, since those below it come to less than its place is worth.
