@@ -12,6 +12,7 @@ import ./src/columns { add_row, drop_leading_zeros, scaled }
 import ./src/digit_set { Clash, DigitSet, is_clash }
 import ./src/factorial
 import ./src/fibonacci
+import ./src/from_big { spread }
 import ./src/gaps
 import ./src/non_adjacent { Width, max_width }
 import ./src/notation
@@ -21,6 +22,7 @@ import ./src/search
 import ./src/sign { sign_of }
 import ./src/spare_set { SpareSet }
 import ./src/sparsest
+import ./src/to_big { evaluate }
 
 part src/proofs/bases
 
@@ -288,7 +290,7 @@ fn System.spell(self, columns: [i128]) -> Numeral fails Unwritable {
   claim if succeeds { result.spells(self, @value(columns)) }
   claim if fails Unwritable(e) { e.number.value() == @value(columns) }
 
-  digits = @standard_digits(columns) else fail Unwritable { number: @places().evaluate(columns) }
+  digits = @standard_digits(columns) else fail Unwritable { number: evaluate(@places(), columns) }
   Numeral { fingerprint: @fingerprint(), system: self, digits: digits.map(digit => Int(digit)) }
 }
 
@@ -305,7 +307,7 @@ pub fn System.from_big(self, number: big.Integer) -> Numeral fails Unwritable {
   claim if succeeds { result.spells(self, number.value()) }
   claim if fails Unwritable(e) { e.number.value() == number.value() }
 
-  @spell(@places().spread(number))
+  @spell(spread(@places(), number))
 }
 
 // Takes digits that are already standard, apart from any leading zeros.
@@ -347,7 +349,7 @@ pub fn read_digits(text: Str) -> List<Int> fails Unreadable { notation.read(text
 pub fn System.can_write(self, number: big.Integer) -> Bool {
   claim result == @is_writable(number.value())
 
-  @standard_digits(@places().spread(number)) is not none
+  @standard_digits(spread(@places(), number)) is not none
 }
 
 // An integer in its standard spelling, which for zero has no digits. Two numerals are == if they
@@ -378,7 +380,7 @@ Numeral is Shown {
 pub fn Numeral.to_big(self) -> big.Integer {
   claim result.value() == @value()
 
-  @system.places().evaluate(widened(@digits))
+  evaluate(@system.places(), widened(@digits))
 }
 
 // Returns none if the number doesn't fit.
@@ -414,7 +416,7 @@ pub fn Numeral.convert(self, system: System) -> Numeral fails Unwritable {
 fn Numeral.columns_in(self, places: Places) -> List<i128> {
   claim places.value(result) == @value(), result == @row_in(places), places.is_small(result)
 
-  if places == @system.places() { widened(@digits) } else { places.spread(@to_big()) }
+  if places == @system.places() { widened(@digits) } else { spread(places, @to_big()) }
 }
 
 // An answer, and how it was reached. In each place, the result's digit is the column, plus the

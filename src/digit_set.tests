@@ -1,4 +1,5 @@
 import ./places { Places }
+import ./to_big { evaluate }
 
 test "overfull columns are carried" {
   expect DigitSet.run(10, 0).tidy([25, 9, 9]) == [5, 1, 0, 1]
@@ -38,7 +39,7 @@ test "a negative base tidies any columns" (base: Base, raw: List<Int>) {
   places: Places = :powers(-base.abs())
   columns = raw.map(digit => i128(digit))
   digits = DigitSet.run(-base.abs(), 0).tidy(columns) else panic("it writes every integer")
-  expect places.evaluate(digits) == places.evaluate(columns)
+  expect evaluate(places, digits) == evaluate(places, columns)
   expect digits.all(digit => 0 <= digit < base.abs()) and digits.last() != 0
 }
 
@@ -46,5 +47,5 @@ test "very full columns are carried in the largest base" {
   base: Base = -i32.max_value()
   columns = List.filled(3, each(-1, 1) * (i128(1) << 120))
   digits = DigitSet.run(base, 0).tidy(columns) else panic("it writes every integer")
-  expect Places.powers(base).evaluate(digits) == Places.powers(base).evaluate(columns)
+  expect evaluate(:powers(base), digits) == evaluate(:powers(base), columns)
 }

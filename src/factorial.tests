@@ -1,4 +1,4 @@
-import ./places { Places }
+import ./to_big { evaluate }
 
 test "each place carries at its own limit" {
   expect tidy([463]) == [1, 0, 1, 4, 3]
@@ -18,7 +18,7 @@ test "columns that start at a higher place carry at that place's limit" {
 test "any columns tidy to digits within their limits" (raw: List<u64>) {
   columns = raw.map(digit => i128(digit))
   digits = tidy(columns)
-  expect Places.factorials.evaluate(digits) == Places.factorials.evaluate(columns)
+  expect evaluate(:factorials, digits) == evaluate(:factorials, columns)
   expect digits.last() != 0
   for place, digit in digits { expect 0 <= digit <= place + 1 }
 }

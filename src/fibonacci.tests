@@ -1,5 +1,7 @@
-import ./places { Places }
 import ./columns { scaled }
+import ./from_big { spread }
+import ./places { Places }
+import ./to_big { evaluate }
 
 test "neighbors merge, and a 2 splits both ways" {
   expect tidy([1, 1]) == [0, 0, 1]
@@ -16,8 +18,8 @@ test "a negative Fibonacci column borrows" {
 
 fn expect_greedy_digits(raw: [i128]) {
   places = Places.fibonacci
-  columns = scaled(raw, places.evaluate(raw).sign())
-  expect tidy(columns) == places.spread(places.evaluate(columns))
+  columns = scaled(raw, evaluate(places, raw).sign())
+  expect tidy(columns) == spread(places, evaluate(places, columns))
 }
 
 test "any columns tidy to the digits that a greedy search finds" (raw: List<Int>) {

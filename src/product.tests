@@ -1,3 +1,5 @@
+import ./to_big { evaluate }
+
 test "columns in a base are the usual ones" {
   expect columns(:powers(10), [2, 1], [4, 3]) == [8, 10, 3]
 }
@@ -8,8 +10,8 @@ test "5 × 8 in Fibonacci places is 34 + 5 + 1" {
 
 test "the columns are worth the product" (places: Places, a: List<i32>, b: List<i32>) {
   (left, right) = (a.map(digit => i128(digit)), b.map(digit => i128(digit)))
-  product = places.evaluate(left).mul(places.evaluate(right))
-  expect places.evaluate(columns(places, left, right)) == product
+  product = evaluate(places, left).mul(evaluate(places, right))
+  expect evaluate(places, columns(places, left, right)) == product
 }
 
 test "a factorial product's sum is tidied once it has too many rows" {
@@ -24,8 +26,8 @@ test "tidying a factorial product's sum along the way keeps its value" (
 ) {
   places = Places.factorials
   (left, right) = (a.map(digit => i128(digit)), b.map(digit => i128(digit)))
-  product = places.evaluate(left).mul(places.evaluate(right))
-  expect places.evaluate(factorial_columns(left, right, each(0, 1, 3))) == product
+  product = evaluate(places, left).mul(evaluate(places, right))
+  expect evaluate(places, factorial_columns(left, right, each(0, 1, 3))) == product
 }
 
 test "long rows in a base give the columns that adding each row would" {

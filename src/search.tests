@@ -1,3 +1,5 @@
+import ./to_big { evaluate }
+
 fn spelled(base: Base, digits: [i32], number: Int) -> List<i128>? {
   tidy(SpareSet(base, digits), [number])
 }
@@ -43,7 +45,7 @@ test "very full columns are carried in a set with spare digits" {
   base: Base = each(2, -2)
   columns = List.filled(3, each(-1, 1) * max_column)
   digits = tidy(SpareSet(base, [-1, 0, 1]), columns) else panic("it writes every integer")
-  expect Places.powers(base).evaluate(digits) == Places.powers(base).evaluate(columns)
+  expect evaluate(:powers(base), digits) == evaluate(:powers(base), columns)
 }
 
 test "the order of a spare set's digits, and any repeats, make no difference" {

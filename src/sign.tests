@@ -1,4 +1,6 @@
 import ./columns { add_row }
+import ./from_big { spread }
+import ./to_big { evaluate }
 
 test "the lower columns can outweigh the top one" {
   expect sign_of(:powers(10), [-101, 0, 1]) == -1
@@ -9,14 +11,14 @@ test "the lower columns can outweigh the top one" {
 
 test "the sign is that of the value" (places: Places, digits: List<Int>) {
   columns = digits.map(digit => i128(digit))
-  expect sign_of(places, columns) == places.evaluate(columns).sign()
+  expect sign_of(places, columns) == evaluate(places, columns).sign()
 }
 
 test "the sign is found when nearly everything cancels" (digits: List<i8>) {
   places: Places = each(:powers(2), :powers(-2), :powers(-7), :factorials, :fibonacci)
   nudge = each(-1, 0, 1)
   var columns = digits.map(digit => i128(digit))
-  add_row(edit columns, places.spread(places.evaluate(columns).sub_int(nudge)), -1)
+  add_row(edit columns, spread(places, evaluate(places, columns).sub_int(nudge)), -1)
   expect sign_of(places, columns) == nudge
 }
 

@@ -143,12 +143,6 @@ pub proof fn lowest_digit(base: Base, digits: [Int]) {
   if digits.size > 1 { lowest_digit(base, digits[..digits.size - 1]) }
 }
 
-proof fn quotient_shrinks(number: Int, radix: Int, quotient: Int, remainder: Int) {
-  require number != 0, radix.abs() >= 2, quotient * radix + remainder == number
-  require remainder.abs() < radix.abs(), remainder * number >= 0
-  claim quotient.abs() < number.abs()
-}
-
 // As is_greedy, for a number of either sign and places of either sign.
 pub spec fn Places.is_plain(self, digits: [Int], sign: Int) -> Bool {
   (sign == 1 or sign == -1) and every size in 0..digits.size + 1 {
@@ -156,30 +150,11 @@ pub spec fn Places.is_plain(self, digits: [Int], sign: Int) -> Bool {
   }
 }
 
-proof fn divides_exactly(number: Int, sign: Int, weight: Int, quotient: Int, remainder: Int) {
+pub proof fn divides_exactly(number: Int, sign: Int, weight: Int, quotient: Int, remainder: Int) {
   require sign == 1 or sign == -1, number == remainder + quotient * weight
   require 0 <= sign * remainder < weight.abs(), sign * number >= 0
   claim number / weight == quotient, number % weight == remainder
   claim quotient == 0 or number.abs() >= weight.abs()
-}
-
-proof fn fits_once(rest: Int, sign: Int, weight: Int) {
-  require sign == 1 or sign == -1, 0 <= rest < 2 * weight
-  claim (sign * rest) / weight == if rest >= weight { sign } else { 0 }
-  claim (sign * rest) % weight == sign * if rest >= weight { rest - weight } else { rest }
-}
-
-proof fn Places.stays_plain(self, digits: [Int], sign: Int, rest: Int, quotient: Int, digit: Int) {
-  spec radix = @ratio(digits.size)
-
-  require self is not :fibonacci, @is_plain(digits, sign), sign * rest * @weight(digits.size) >= 0
-  require quotient * radix + digit == rest, digit.abs() < radix.abs(), digit * rest >= 0, rest != 0
-
-  claim @is_plain(digits + [digit], sign), sign * quotient * @weight(digits.size + 1) >= 0
-
-  weight = @weight(digits.size)
-  prove @weight(digits.size + 1) == radix * weight
-  prove sign * digit * weight + weight.abs() <= (radix * weight).abs()
 }
 
 proof fn Places.shares_out(self, digits: [Int], sign: Int) {
@@ -209,120 +184,4 @@ pub proof fn Places.plain_is_unique(self, digits: [Int], sign: Int) {
 
   @shares_out(digits, sign)
   @finds_first_above(@value(digits), 0, digits.size)
-}
-
-// The product of count radixes, from this place's upward.
-spec fn Places.ratio_across(self, from: Int, count: Int) -> Int {
-  claim from < 0 or result != 0
-
-  if count <= 0 { 1 } else { @ratio_across(from, count - 1) * @ratio(from + count - 1) }
-}
-
-proof fn span_is_power(base: Base, from: Int, count: Int) {
-  claim Places.powers(base).ratio_across(from, count) == big.power(base, count)
-
-  if count > 0 { span_is_power(base, from, count - 1) }
-}
-
-proof fn Places.spans_join(self, from: Int, low: Int, high: Int) {
-  require low >= 0, high >= 0
-  claim @ratio_across(from, low + high)
-    == @ratio_across(from, low) * @ratio_across(from + low, high)
-
-  if high > 0 { @spans_join(from, low, high - 1) }
-}
-
-proof fn Places.span_leads_up(self, from: Int, count: Int) {
-  require self is not :fibonacci, from >= 0, count >= 0
-  claim @weight(from + count) == @ratio_across(from, count) * @weight(from)
-
-  if count > 0 { @span_leads_up(from, count - 1) }
-}
-
-proof fn Places.halves_add_up(self, columns: [Int], from: Int, half: Int) {
-  require 0 <= half <= columns.size
-  claim @shifted_value(columns, from)
-    == @shifted_value(columns[..half], from) + @shifted_value(columns[half..], from + half)
-
-  if half < columns.size { @halves_add_up(columns[..columns.size - 1], from, half) }
-}
-
-// The two rules of Pair.raised_above, for a lone 1 in a place that's moved above another.
-proof fn place_moves_up(place: Int, other: Int) {
-  spec places = Places.fibonacci
-  spec (worth, lowered) = (places.weight(other), places.weight(other - 1))
-
-  require place >= 0, other >= 0
-
-  claim places.weight(place + other + 1)
-    == places.weight(place) * worth + places.weight(place - 1) * lowered
-  claim places.weight(place + other)
-    == places.weight(place) * lowered + places.weight(place - 1) * (worth - lowered)
-
-  if place > 0 { place_moves_up(place - 1, other) }
-}
-
-proof fn columns_move_up(columns: [Int], other: Int) {
-  spec places = Places.fibonacci
-  spec (worth, lowered) = (places.weight(other), places.weight(other - 1))
-
-  require other >= 0
-
-  claim places.shifted_value(columns, other + 1)
-    == places.value(columns) * worth + places.shifted_value(columns, -1) * lowered
-  claim places.shifted_value(columns, other)
-    == places.value(columns) * lowered + places.shifted_value(columns, -1) * (worth - lowered)
-
-  if columns.size == 0 { return }
-  columns_move_up(columns[..columns.size - 1], other)
-  place_moves_up(columns.size - 1, other)
-}
-
-// Dividing by a span leaves a remainder that fits under its end, and both parts keep the sign.
-proof fn Places.divides_at(
-  self,
-  digits: [Int],
-  sign: Int,
-  count: Int,
-  number: Int,
-  quotient: Int,
-  remainder: Int,
-) {
-  spec (weight, span) = (@weight(digits.size), @ratio_across(digits.size, count))
-
-  require self is not :fibonacci, count >= 0, @is_plain(digits, sign), sign * number * weight >= 0
-  require quotient * span + remainder == number,
-    remainder.abs() < span.abs(),
-    remainder * number >= 0
-
-  claim @weight(digits.size + count) == span * weight
-  claim sign * remainder * weight >= 0, sign * quotient * @weight(digits.size + count) >= 0
-  claim sign * (@value(digits) + remainder * weight) < @weight(digits.size + count).abs()
-
-  @span_leads_up(digits.size, count)
-  prove 0 <= sign * @value(digits) < weight.abs()
-  prove sign * remainder * weight + weight.abs() <= (span * weight).abs()
-}
-
-// Plain digits that are worth less than a place end under it, and stay plain with zeros up to
-// there.
-proof fn Places.padding_stays_plain(self, digits: [Int], padded: [Int], sign: Int, end: Int) {
-  require @is_plain(digits, sign), end >= 0, sign * @value(digits) < @weight(end).abs()
-  require digits.size <= end or digits.last() != 0
-  require digits.is_prefix_of(padded), padded.size == max(digits.size, end)
-  require every place in digits.size..padded.size { padded[place] == 0 }
-  claim padded.size == end, @value(padded) == @value(digits), @is_plain(padded, sign)
-
-  if digits.size > end {
-    top = digits.size - 1
-    @weight_grows(end, top)
-    divides_exactly(@value(digits), sign, @weight(top), digits[top], @value(digits[..top]))
-    return
-  }
-
-  prove every size in digits.size..end + 1 {
-    @value(padded[..size]) == @value(digits) and @weight(digits.size).abs() <= @weight(size).abs()
-  } by {
-    @weight_grows(digits.size, size)
-  }
 }
