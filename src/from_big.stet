@@ -16,7 +16,7 @@ pub fn spread(places: Places, number: big.Integer) -> List<i128> {
 
   spec sign = if number.value() < 0 { -1 } else { 1 }
   var columns = List<i128>()
-  spread_above(places, edit columns, number, proof_only(sign), max_splits)
+  spread_by_halves(places, edit columns, number, proof_only(sign), max_splits)
   proof places.plain_is_unique(columns, sign)
   columns
 }
@@ -25,51 +25,57 @@ pub fn spread(places: Places, number: big.Integer) -> List<i128> {
 const max_unsplit_bits = 512
 
 // Adds the digits of a number that's in units of the place just above the columns.
-fn spread_above(
+fn spread_by_halves(
   places: Places,
   edit columns: List<i128>,
   number: big.Integer,
   sign: ProofOnly<Int>,
   splits: Splits,
 ) {
-  spec whole = places.value(old columns) + number.value() * places.weight((old columns).size)
-  proved require places is not :fibonacci, places.is_plain(columns, sign), places.is_small(columns)
-  proved require sign * number.value() * places.weight(columns.size) >= 0
-  claim places.value(columns) == whole, places.is_plain(columns, sign), places.is_small(columns)
-  claim if number.value() == 0 {
-    columns == old columns
-  } else {
-    columns.size > (old columns).size and columns.last() != 0
-  }
-
+  proved require can_spread(places, columns, number.value(), sign)
+  claim is_spread(places, old columns, columns, number.value(), sign)
   decreases splits
 
   bits = number.magnitude.bit_length()
-  if bits > max_unsplit_bits and splits > 0 {
-    // These places hold up to half of the bits.
-    count = bits / 2 / (places.radix(columns.size + bits).abs() - 1).bit_width()
-    end = columns.size + count
-    division =
-      number.div_rem_truncated(span(places, columns.size, count)) else panic("a span is never 0")
-    proof divides_at(
-      places,
-      columns,
-      sign,
-      count,
-      number.value(),
-      division.quotient.value(),
-      division.remainder.value(),
-    )
-    spread_above(places, edit columns, division.remainder, sign, splits - 1)
-    if division.quotient.is_zero() { return }
-
-    spec lower = columns
-    columns.grow_to(end, 0)
-    proof padding_stays_plain(places, lower, columns, sign, end)
-    spread_above(places, edit columns, division.quotient, sign, splits - 1)
+  if bits <= max_unsplit_bits or splits == 0 {
+    spread_by_places(places, edit columns, number, sign)
     return
   }
 
+  // These places hold up to half of the bits.
+  count = bits / 2 / (places.radix(columns.size + bits).abs() - 1).bit_width()
+  end = columns.size + count
+  division =
+    number.div_rem_truncated(span(places, columns.size, count)) else panic("a span is never 0")
+  proof divides_at(
+    places,
+    columns,
+    sign,
+    count,
+    number.value(),
+    division.quotient.value(),
+    division.remainder.value(),
+  )
+  spread_by_halves(places, edit columns, division.remainder, sign, splits - 1)
+  if division.quotient.is_zero() { return }
+
+  spec lower = columns
+  columns.grow_to(end, 0)
+  proof padding_stays_plain(places, lower, columns, sign, end)
+  spread_by_halves(places, edit columns, division.quotient, sign, splits - 1)
+}
+
+// Adds the same digits by dividing off one place at a time, which is quicker for a short number.
+fn spread_by_places(
+  places: Places,
+  edit columns: List<i128>,
+  number: big.Integer,
+  sign: ProofOnly<Int>,
+) {
+  proved require can_spread(places, columns, number.value(), sign)
+  claim is_spread(places, old columns, columns, number.value(), sign)
+
+  spec whole = places.value(columns) + number.value() * places.weight(columns.size)
   var rest = number
   while not rest.is_zero() {
     invariant places.value(columns) + rest.value() * places.weight(columns.size) == whole

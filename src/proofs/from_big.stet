@@ -1,5 +1,22 @@
 part of from_big
 
+// The columns so far are plain, and the number that's to go above them has the same sign.
+spec fn can_spread(places: Places, columns: [Int], number: Int, sign: Int) -> Bool {
+  places is not :fibonacci
+    and places.is_plain(columns, sign)
+    and places.is_small(columns)
+    and sign * number * places.weight(columns.size) >= 0
+}
+
+// The columns are still plain, and have gained the number in units of the place above their old
+// top.
+spec fn is_spread(places: Places, before: [Int], after: [Int], number: Int, sign: Int) -> Bool {
+  places.value(after) == places.value(before) + number * places.weight(before.size)
+    and places.is_plain(after, sign)
+    and places.is_small(after)
+    and if number == 0 { after == before } else { after.size > before.size and after.last() != 0 }
+}
+
 proof fn quotient_shrinks(number: Int, radix: Int, quotient: Int, remainder: Int) {
   require number != 0, radix.abs() >= 2, quotient * radix + remainder == number
   require remainder.abs() < radix.abs(), remainder * number >= 0
