@@ -280,8 +280,8 @@ fn System.standard_digits(self, columns: [i128]) -> List<i128>? {
 
   sign = if sign_of(@places(), columns) < 0 { -1 } else { 1 }
   magnitude = scaled(columns, sign)
-  plain = if @kind is :factorial { factorial.tidy(magnitude) } else { fibonacci.tidy(magnitude) }
-  scaled(plain, sign)
+  unsigned = if @kind is :factorial { factorial.tidy(magnitude) } else { fibonacci.tidy(magnitude) }
+  scaled(unsigned, sign)
 }
 
 fn System.spell(self, columns: [i128]) -> Numeral fails Unwritable {

@@ -14,7 +14,7 @@ pub fn evaluate(places: Places, columns: [i128]) -> big.Integer {
   claim result.value() == places.value(columns)
 
   if places is :fibonacci {
-    evaluate_fibonacci(columns, max_splits).worth
+    evaluate_fibonacci(columns, max_splits).in_place
   } else {
     evaluate_from(places, columns, 0, max_splits)
   }
@@ -59,61 +59,72 @@ fn plus(number: big.Integer, column: i128) -> big.Integer {
 
 // What Fibonacci columns are worth, and what they would be one place lower. Between them, the two
 // give what they're worth in any higher place.
-data Pair { worth: big.Integer, lowered: big.Integer }
+data FibonacciWorths { in_place: big.Integer, lowered: big.Integer }
 
-spec fn Pair.is_of(self, columns: [Int], from: Int) -> Bool {
-  @worth.value() == Places.fibonacci.shifted_value(columns, from)
+spec fn FibonacciWorths.is_of(self, columns: [Int], from: Int) -> Bool {
+  @in_place.value() == Places.fibonacci.shifted_value(columns, from)
     and @lowered.value() == Places.fibonacci.shifted_value(columns, from - 1)
 }
 
-spec fn Pair.is_place(self, place: Int) -> Bool {
-  @worth.value() == Places.fibonacci.weight(place)
+spec fn FibonacciWorths.is_place(self, place: Int) -> Bool {
+  @in_place.value() == Places.fibonacci.weight(place)
     and @lowered.value() == Places.fibonacci.weight(place - 1)
 }
 
-// Moves the columns up by one more than the place whose pair is given.
-fn Pair.raised_above(self, place: Pair) -> Pair {
-  two_below = place.worth.sub(place.lowered)
-  Pair {
-    worth: @worth.mul(place.worth).add(@lowered.mul(place.lowered)),
-    lowered: @worth.mul(place.lowered).add(@lowered.mul(two_below)),
+// Moves the columns up by one more than the place whose worths are given.
+fn FibonacciWorths.raised_above(self, place: FibonacciWorths) -> FibonacciWorths {
+  two_below = place.in_place.sub(place.lowered)
+  FibonacciWorths {
+    in_place: @in_place.mul(place.in_place).add(@lowered.mul(place.lowered)),
+    lowered: @in_place.mul(place.lowered).add(@lowered.mul(two_below)),
   }
 }
 
-// The pair for a lone 1 in this place.
-fn place_pair(place: Size, splits: Splits = max_splits) -> Pair {
+// The two worths of a lone 1 in this place.
+fn place_worths(place: Size, splits: Splits = max_splits) -> FibonacciWorths {
   claim result.is_place(place)
   decreases splits
 
-  var pair = Pair { worth: big.Integer.from_int(1), lowered: big.Integer.from_int(1) }, reached = 0
+  var worths = FibonacciWorths {
+    in_place: big.Integer.from_int(1),
+    lowered: big.Integer.from_int(1),
+  }
+
+  var reached = 0
   if place > 32 and splits > 0 {
     half = (place - 1) / 2
-    lower = place_pair(half, splits - 1)
+    lower = place_worths(half, splits - 1)
     proof place_moves_up(half, half)
-    (pair, reached) = (lower.raised_above(lower), 2 * half + 1)
+    (worths, reached) = (lower.raised_above(lower), 2 * half + 1)
   }
 
   for at in reached..place {
-    invariant pair.is_place(at)
+    invariant worths.is_place(at)
 
-    pair = Pair { worth: pair.worth.add(pair.lowered), lowered: pair.worth }
+    worths = FibonacciWorths {
+      in_place: worths.in_place.add(worths.lowered),
+      lowered: worths.in_place,
+    }
   }
 
-  pair
+  worths
 }
 
-fn evaluate_fibonacci(columns: [i128], splits: Splits) -> Pair {
+fn evaluate_fibonacci(columns: [i128], splits: Splits) -> FibonacciWorths {
   claim result.is_of(columns, 0)
   decreases splits
 
   if columns.size > max_unsplit_places and splits > 0 {
     half = columns.size / 2
     low = evaluate_fibonacci(columns[..half], splits - 1)
-    high = evaluate_fibonacci(columns[half..], splits - 1).raised_above(place_pair(half - 1))
+    high = evaluate_fibonacci(columns[half..], splits - 1).raised_above(place_worths(half - 1))
     proof columns_move_up(columns[half..], half - 1)
     proof halves_add_up(:fibonacci, columns, 0, half)
     proof halves_add_up(:fibonacci, columns, -1, half)
-    return Pair { worth: high.worth.add(low.worth), lowered: high.lowered.add(low.lowered) }
+    return FibonacciWorths {
+      in_place: high.in_place.add(low.in_place),
+      lowered: high.lowered.add(low.lowered),
+    }
   }
 
   // This works downward, trading what each place holds for as much in each of the two below it.
@@ -129,5 +140,5 @@ fn evaluate_fibonacci(columns: [i128], splits: Splits) -> Pair {
     (here, below) = (plus(here.add(below), column), here)
   }
 
-  Pair { worth: here.add(below), lowered: here }
+  FibonacciWorths { in_place: here.add(below), lowered: here }
 }

@@ -95,8 +95,8 @@ pub fn Sample.is_standard(self, digits: [Int]) -> Bool {
   }
 
   is_negated = self is :factorial | :fibonacci and digits.any(digit => digit < 0)
-  plain = digits.map(digit => if is_negated { -digit } else { digit })
-  for place, digit in plain {
+  unsigned = digits.map(digit => if is_negated { -digit } else { digit })
+  for place, digit in unsigned {
     is_allowed = match self {
       :negabinary => 0 <= digit <= 1
       :negadecimal => 0 <= digit <= 9
@@ -104,16 +104,16 @@ pub fn Sample.is_standard(self, digits: [Int]) -> Bool {
       :balanced_ternary => -1 <= digit <= 1
       :balanced_negative => -2 <= digit <= 2
       :factorial => 0 <= digit <= place + 1
-      :fibonacci => digit == 0 or (digit == 1 and plain.get(place + 1) != 1)
+      :fibonacci => digit == 0 or (digit == 1 and unsigned.get(place + 1) != 1)
       :far_digit => digit is 0 | 1 | -7
-      :without_zero => digit is 1 | 2 and not @worth(plain[place..]).is_zero()
+      :without_zero => digit is 1 | 2 and not @worth(unsigned[place..]).is_zero()
       else => panic("its set has spare digits")
     }
 
     if not is_allowed { return false }
   }
 
-  plain.last() != 0
+  unsigned.last() != 0
 }
 
 pub fn Sample.spells(self, numeral: Numeral, number: big.Integer) -> Bool {

@@ -1,7 +1,7 @@
 part of bases
 
-proof fn System.plain_is_greedy(self, digits: [Int]) {
-  require @is_plain(digits)
+proof fn System.magnitude_is_greedy(self, digits: [Int]) {
+  require @is_magnitude(digits)
   claim @places().is_greedy(digits), digits.last() != 0, (@value(digits) > 0) == (digits.size > 0)
   claim @value(digits) >= 0
 
@@ -14,7 +14,7 @@ proof fn System.plain_is_greedy(self, digits: [Int]) {
 }
 
 // The standard digits of a number that's 0 or more, in a system with a sign.
-spec fn System.is_plain(self, digits: [Int]) -> Bool {
+spec fn System.is_magnitude(self, digits: [Int]) -> Bool {
   (@kind is :factorial and factorial.is_standard(digits))
     or (@kind is :fibonacci and fibonacci.is_standard(digits))
 }
@@ -23,13 +23,13 @@ proof fn System.signed_is_unique(self, a: [Int], b: [Int]) {
   require @kind is :factorial | :fibonacci, @is_standard(a), @is_standard(b), @value(a) == @value(b)
   claim a == b
 
-  plain_a = if @is_plain(a) { a } else { negated(a) }
-  plain_b = if @is_plain(b) { b } else { negated(b) }
+  magnitude_a = if @is_magnitude(a) { a } else { negated(a) }
+  magnitude_b = if @is_magnitude(b) { b } else { negated(b) }
   @places().scale(a, negated(a), -1)
   @places().scale(b, negated(b), -1)
-  @plain_is_greedy(plain_a)
-  @plain_is_greedy(plain_b)
-  @places().greedy_is_unique(plain_a, plain_b)
+  @magnitude_is_greedy(magnitude_a)
+  @magnitude_is_greedy(magnitude_b)
+  @places().greedy_is_unique(magnitude_a, magnitude_b)
 }
 
 proof fn System.standard_is_lightest(self, digits: [Int], other: [Int]) {

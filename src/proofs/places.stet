@@ -143,7 +143,8 @@ pub proof fn lowest_digit(base: Base, digits: [Int]) {
   if digits.size > 1 { lowest_digit(base, digits[..digits.size - 1]) }
 }
 
-// As is_greedy, for a number of either sign and places of either sign.
+// These are plain_digits, apart from any leading zeros. It's is_greedy for a number of either sign
+// and places of either sign.
 pub spec fn Places.is_plain(self, digits: [Int], sign: Int) -> Bool {
   (sign == 1 or sign == -1) and every size in 0..digits.size + 1 {
     0 <= sign * @value(digits[..size]) < @weight(size).abs()

@@ -11,7 +11,8 @@ proof fn halves_add_up(places: Places, columns: [Int], from: Int, half: Int) {
   }
 }
 
-// The two rules of Pair.raised_above, for a lone 1 in a place that's moved above another.
+// The two rules of FibonacciWorths.raised_above, for a lone 1 in a place that's moved above
+// another.
 proof fn place_moves_up(place: Int, other: Int) {
   spec places = Places.fibonacci
   spec (worth, lowered) = (places.weight(other), places.weight(other - 1))
