@@ -6,11 +6,11 @@
 
 import ./columns { drop_leading_zeros, largest }
 import ./gaps
-import ./packed { Packed }
 import ./places { Base, Places, Spelling, held, is_within, max_column }
 import ./sign { fold_top }
 import ./spare_set { SpareSet }
 import ./sparsest { above, is_ahead, is_tight, nonzeros, padded, zero_key }
+import ./trail { Trail }
 
 part proofs/search
 
@@ -229,7 +229,7 @@ fn end_stretch(edit paths: Paths, length: Int) {
 
   var strand = 0
   for _, edit path in paths {
-    if should_pack { path.trail = path.trail.with_top_packed() }
+    if should_pack { path.trail = path.trail.with_top_packed(stretch) }
     path.strand = strand
     strand += 1
   }
@@ -250,50 +250,4 @@ fn Path.is_ahead_of(self, other: Path) -> Bool {
 
   (own, others) = (Int(@trail.top()), Int(other.trail.top()))
   if own.abs() != others.abs() { own.abs() < others.abs() } else { own > others }
-}
-
-// A digit, or a packed list of them, on top of lower ones. Paths share those, and so only take
-// memory where they differ.
-type Trail = start | digit(i32, Frozen<Trail>) | packed(Frozen<(Packed, Trail)>)
-
-fn Trail.top(self) -> i32 {
-  if self is :digit(digit, _) { digit } else { 0 }
-}
-
-fn Trail.with_top_packed(self) -> Trail {
-  claim result.digits() == @digits()
-
-  var digits = List<i32>(), rest = self
-  while digits.size < stretch and rest is :digit(digit, lower) {
-    digits.push(digit)
-    rest = lower.value
-  }
-
-  digits.reverse()
-  :packed(Frozen.of((Packed(digits), rest)))
-}
-
-fn Trail.to_list(self) -> List<i128> {
-  claim result == @digits()
-
-  var digits = List<i128>(), rest = self
-  loop {
-    invariant rest.digits() + digits.reversed() == @digits()
-    decreases rest.links()
-
-    match rest {
-      :start => break
-      :digit(digit, lower) => {
-        digits.push(digit)
-        rest = lower.value
-      }
-      :packed(link) => {
-        link.value.0.push_reversed(edit digits)
-        rest = link.value.1
-      }
-    }
-  }
-
-  digits.reverse()
-  digits
 }

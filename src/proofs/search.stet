@@ -4,24 +4,6 @@ part of search
 const max_carry: i128 = 5 * max_column
 const max_rank = 1 << 56
 
-spec fn Trail.digits(self) -> [Int] {
-  match self {
-    :start => []
-    :digit(digit, lower) => lower.digits() + [digit]
-    :packed(link) => link.value.1.digits() + link.value.0.digits()
-  }
-}
-
-spec fn Trail.links(self) -> Int {
-  claim result >= 0
-
-  match self {
-    :start => 0
-    :digit(_, lower) => lower.links() + 1
-    :packed(link) => link.value.1.links() + 1
-  }
-}
-
 spec fn Path.digits(self) -> [Int] { @trail.digits() }
 
 spec fn Search.number(self) -> Int { Places.powers(@set.base).value(@columns) }
