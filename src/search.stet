@@ -12,7 +12,7 @@ import ./spare_set { SpareSet }
 import ./sparsest { above, is_ahead, is_tight, nonzeros, padded, zero_key }
 import ./trail { Trail }
 
-part proofs/search
+part stretches, proofs/search
 
 // Returns the standard digits, or none if no choice of digits is worth what the columns are.
 pub fn tidy(set: SpareSet, columns: [i128]) -> List<i128>? {
@@ -198,7 +198,11 @@ fn keep_better(edit paths: Paths, carry: i128, take path: Path) {
   }
 }
 
-// Each place doubles the ranks. This makes them small again, and keeps their order.
+// Each place doubles the ranks, so they're renumbered once any is above this, before it can
+// overflow. A renumbered rank is a position in a list, and no list is longer than this.
+const max_rank = 1 << 56
+
+// Makes the ranks small again, and keeps their order.
 fn renumber(edit paths: Paths) {
   proved require is_ranked(paths)
   claim is_ranked(paths), has_same_digits(paths, old paths)
@@ -212,32 +216,8 @@ fn renumber(edit paths: Paths) {
 
 fn position(ranks: [Int], rank: Int) -> Size { ranks.partition_point(other => other < rank) }
 
-// Paths usually share all but their top few digits. But in some sets they never meet, and each
-// strand of them needs digits of its own. So after this many places, they may pack those.
-const stretch = 512
-
-// Packs the stretch's digits if that's worth its time, and makes each path a strand of its own.
-fn end_stretch(edit paths: Paths, length: Int) {
-  proved require length > 0, is_ranked(paths), every _, path in paths { path.zero_rank <= max_rank }
-  claim is_ranked(paths), has_same_digits(paths, old paths)
-  claim every _, path in paths { path.zero_rank <= max_rank }
-
-  // Every path pays for packing, and only the strands gain. Nor is it needed for a million digits
-  // in all.
-  strands = Set.of(paths.map((_, path) => path.strand)).size
-  should_pack = strands > (paths.size / 8).clamp(4, 25) and strands > 1_000_000 / length
-
-  var strand = 0
-  for _, edit path in paths {
-    if should_pack { path.trail = path.trail.with_top_packed(stretch) }
-    path.strand = strand
-    strand += 1
-  }
-}
-
 // A choice of digits for the lowest places. Of two paths, the one with the smaller zero_rank has a
-// 0 in the lowest place where just one does. Two have the same strand if they were one path when
-// this stretch began.
+// 0 in the lowest place where just one does. The strand is only for stretches.stet.
 type Path { nonzeros: Int, zero_rank: Int, strand: Int, trail: Trail }
   claim @nonzeros == nonzeros(@trail.digits()), 0 <= @zero_rank <= 2 * max_rank + 1
 

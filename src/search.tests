@@ -52,3 +52,10 @@ test "the order of a spare set's digits, and any repeats, make no difference" {
   expect SpareSet(2, [1, 0, -1, 1]) == SpareSet(2, [-1, 0, 1])
   expect SpareSet(2, [3, 0, -1]) != SpareSet(2, [-1, 0, 1])
 }
+
+test "digits are packed if there are many strands, or enough for the paths, in a long search" {
+  expect is_worth_packing(26, 2000, 100_000) and not is_worth_packing(25, 2000, 100_000)
+  expect is_worth_packing(11, 80, 1_000_000) and not is_worth_packing(10, 80, 1_000_000)
+  expect is_worth_packing(5, 5, 1_000_000) and not is_worth_packing(4, 4, 1_000_000)
+  expect is_worth_packing(1000, 1000, 1001) and not is_worth_packing(1000, 1000, 1000)
+}

@@ -1,8 +1,7 @@
 part of search
 
-// No carry is further from zero than this, and no renumbered rank is larger than a list's size.
+// No carry is further from zero than this.
 const max_carry: i128 = 5 * max_column
-const max_rank = 1 << 56
 
 spec fn Path.digits(self) -> [Int] { @trail.digits() }
 
