@@ -12,6 +12,7 @@ import ./src/columns { add_row, drop_leading_zeros, scaled }
 import ./src/digit_set { Clash, DigitSet, is_clash }
 import ./src/factorial
 import ./src/fibonacci
+import ./src/fingerprint
 import ./src/from_big { spread }
 import ./src/gaps
 import ./src/non_adjacent { Width, max_width }
@@ -30,7 +31,11 @@ must terminate
 must not panic
 
 // A way of writing integers, in which none has more than one standard spelling.
-pub type System { kind: Kind }
+pub type System {
+  fingerprint: u64,  // src/fingerprint.stet says why this comes first.
+  kind: Kind,
+}
+  claim @fingerprint == @kind.fingerprint()
 
 System is Equal
 
@@ -107,7 +112,7 @@ pub fn System.negative(base: Int) -> System fails BadSystem {
   if base >= 0 { fail :base_not_negative(base) }
   set = DigitSet.run(checked_base(base), 0)
   proof set.writes_everything(0)
-  System { kind: :radix(set) }
+  System.of_kind(:radix(set))
 }
 
 // An odd base, with as many digits below 0 as above. System.balanced(3) has -1, 0 and 1.
@@ -124,7 +129,7 @@ pub fn System.balanced(base: Int) -> System fails BadSystem {
   if base % 2 == 0 { fail :base_not_odd(base) }
   set = DigitSet.run(checked, i32(-(base.abs() / 2)))
   proof set.writes_everything(-(base.abs() / 2))
-  System { kind: :radix(set) }
+  System.of_kind(:radix(set))
 }
 
 // Base 2 with 0 and every odd digit nearer zero than 2^(width - 1), for a width from 2 to 8. Any
@@ -134,14 +139,14 @@ pub fn System.non_adjacent(width: Int) -> System fails BadSystem {
   claim if succeeds { result.writes_everything() and result.is_non_adjacent(width) }
   claim if fails BadSystem(reason) { reason == :width_out_of_range(width) }
 
-  System { kind: :non_adjacent(Width.of(width) else fail :width_out_of_range(width)) }
+  System.of_kind(:non_adjacent(Width.of(width) else fail :width_out_of_range(width)))
 }
 
 // Places worth 1, 2, 6, 24, … that hold up to 1, 2, 3, 4, … A negative number's digits are negated.
 pub fn System.factorial() -> System {
   claim result.writes_everything(), result.places() is :factorials
 
-  System { kind: :factorial }
+  System.of_kind(:factorial)
 }
 
 // Places worth 1, 2, 3, 5, 8, … that hold 0 or 1, with no two 1s together. A negative number's
@@ -149,7 +154,7 @@ pub fn System.factorial() -> System {
 pub fn System.fibonacci() -> System {
   claim result.writes_everything(), result.places() is :fibonacci
 
-  System { kind: :fibonacci }
+  System.of_kind(:fibonacci)
 }
 
 // Your own base and digits, which have to write every integer. If they don't, this fails with
@@ -182,7 +187,7 @@ pub fn System.partial(base: Int, digits: [Int], max_digit: i32 = default_max_dig
     fail :same_remainder(clash.first, clash.second)
   }
 
-  System { kind: :radix(set) }
+  System.of_kind(:radix(set))
 }
 
 // As custom, but the set may have spare digits, as base 2 with -1, 0 and 1 does. A number's
@@ -215,10 +220,10 @@ pub fn System.partial_sparse(
 
   (checked, listed) = (checked_base(base), checked_digits(digits, max_digit))
   set = DigitSet.listed(checked, listed) catch Clash(_) {
-    return System { kind: :spare(SpareSet(checked, listed)) }
+    return System.of_kind(:spare(SpareSet(checked, listed)))
   }
 
-  System { kind: :radix(set) }
+  System.of_kind(:radix(set))
 }
 
 // Returns the integer nearest zero that the digits can't write, or none if they write them all. Of
@@ -247,6 +252,18 @@ fn checked_digits(digits: [Int], max_digit: i32) -> List<i32> {
   digits.map(digit => i32(digit))
 }
 
+fn System.of_kind(take kind: Kind) -> System { System { fingerprint: kind.fingerprint(), kind } }
+
+fn Kind.fingerprint(self) -> u64 {
+  match self {
+    :radix(set) => set.fingerprint()
+    :spare(set) => fingerprint.of_set(set.base, set.digits)
+    :non_adjacent(width) => fingerprint.of_non_adjacent(width)
+    :factorial => fingerprint.of_factorial
+    :fibonacci => fingerprint.of_fibonacci
+  }
+}
+
 fn System.places(self) -> Places {
   match @kind {
     :radix(set) => :powers(set.base)
@@ -254,17 +271,6 @@ fn System.places(self) -> Places {
     :non_adjacent(_) => :powers(2)
     :factorial => :factorials
     :fibonacci => :fibonacci
-  }
-}
-
-// Equal systems have the same fingerprint, and others almost never do.
-fn System.fingerprint(self) -> u64 {
-  match @kind {
-    :radix(set) => set.fingerprint +% u64.wrap(set.base)
-    :spare(set) => set.fingerprint +% u64.wrap(set.base)
-    :non_adjacent(width) => u64(width)
-    :factorial => 0
-    :fibonacci => 1
   }
 }
 
@@ -284,6 +290,12 @@ fn System.standard_digits(self, columns: [i128]) -> List<i128>? {
   scaled(unsigned, sign)
 }
 
+fn System.numeral(self, take digits: List<Int>) -> Numeral {
+  proved require @is_standard(digits), @places().is_small(digits)
+
+  Numeral { fingerprint: @fingerprint, digits, system: self }
+}
+
 fn System.spell(self, columns: [i128]) -> Numeral fails Unwritable {
   proved require is_within(columns, max_column)
   claim succeeds == @is_writable(@value(columns))
@@ -291,7 +303,7 @@ fn System.spell(self, columns: [i128]) -> Numeral fails Unwritable {
   claim if fails Unwritable(e) { e.number.value() == @value(columns) }
 
   digits = @standard_digits(columns) else fail Unwritable { number: evaluate(@places(), columns) }
-  Numeral { fingerprint: @fingerprint(), system: self, digits: digits.map(digit => Int(digit)) }
+  @numeral(digits.map(digit => Int(digit)))
 }
 
 pub fn System.from_int(self, number: Int) -> Numeral fails Unwritable {
@@ -324,7 +336,7 @@ pub fn System.from_digits(self, digits: [Int]) -> Numeral fails NotStandard {
   proof if @is_standard(columns) and standard is some(found) { @standard_is_unique(found, columns) }
 
   if standard != columns { fail NotStandard {} }
-  Numeral { fingerprint: @fingerprint(), system: self, digits: digits[..columns.size] }
+  @numeral(digits[..columns.size])
 }
 
 // Reads a standard spelling, as a Numeral prints it.
@@ -355,13 +367,12 @@ pub fn System.can_write(self, number: big.Integer) -> Bool {
 // An integer in its standard spelling, which for zero has no digits. Two numerals are == if they
 // have the same system and the same value.
 pub type Numeral {
-  // == compares these in order, so a long digit set is only read if all else is the same.
-  fingerprint: u64,
+  fingerprint: u64,  // src/fingerprint.stet says why the fields are in this order.
   pub readonly digits: List<Int>,
   pub readonly system: System,
 }
   claim @system.is_standard(@digits), @system.places().is_small(@digits)
-  claim @fingerprint == @system.fingerprint()
+  claim @fingerprint == @system.fingerprint
 
 Numeral is Equal
 

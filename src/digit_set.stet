@@ -2,20 +2,14 @@
 // one digit that it can keep.
 
 import ./columns { largest }
-import ./fingerprint { with_digit }
+import ./fingerprint
 import ./places { Base, Places, Spelling, Whole, is_within, lowest_digit, max_column }
 import ./sign { fold_top }
 
 part proofs/digit_set
 
-// No digit is further from zero than the reach. == compares fields in order, so the digits are
-// last.
-pub type DigitSet {
-  pub readonly base: Base,
-  pub readonly fingerprint: u64,
-  reach: Int,
-  digits: Digits,
-}
+// No digit is further from zero than the reach.
+pub type DigitSet { pub readonly base: Base, reach: Int, digits: Digits }
   claim 0 <= @reach <= 1 << 31
   claim match @digits {
     :run(lowest) => -@base.abs() < lowest <= 0 and @reach == @base.abs()
@@ -72,7 +66,7 @@ pub fn DigitSet.run(base: Base, lowest: i32) -> DigitSet {
   claim result.base == base
   claim result.is_run(lowest)
 
-  DigitSet { base, fingerprint: with_digit(0, lowest), reach: base.abs(), digits: :run(lowest) }
+  DigitSet { base, reach: base.abs(), digits: :run(lowest) }
 }
 
 pub fn DigitSet.listed(base: Base, digits: [i32]) -> DigitSet fails Clash {
@@ -113,11 +107,16 @@ pub fn DigitSet.listed(base: Base, digits: [i32]) -> DigitSet fails Clash {
     reach = max(reach, Int(digit).abs())
   }
 
-  var fingerprint: u64 = 0
-  for _, digit in by_remainder { fingerprint = with_digit(fingerprint, digit) }
-
   proof clashes_share_remainders(base, digits)
-  DigitSet { base, fingerprint, reach, digits: :listed(Frozen.of(by_remainder)) }
+  DigitSet { base, reach, digits: :listed(Frozen.of(by_remainder)) }
+}
+
+// A run is known by its lowest digit.
+pub fn DigitSet.fingerprint(self) -> u64 {
+  match @digits {
+    :run(lowest) => fingerprint.of_set(@base, [lowest])
+    :listed(by_remainder) => fingerprint.of_set(@base, by_remainder.values())
+  }
 }
 
 // What a column keeps, and what it passes to the next place.

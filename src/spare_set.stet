@@ -1,12 +1,9 @@
 // A base with spare digits, so that a column may have a choice of which digit to keep.
 
-import ./fingerprint { with_digit }
 import ./places { Base }
 
-// == compares fields in order, so the digits come after their fingerprint.
 pub type SpareSet {
   pub readonly base: Base,
-  pub readonly fingerprint: u64,
   pub readonly digits: Frozen<List<i32>>,
   by_remainder: Frozen<Map<Int, List<i32>>>,
 }
@@ -30,11 +27,8 @@ pub fn SpareSet.new(base: Base, digits: [i32]) -> SpareSet {
   var distinct = digits.sorted()
   distinct.dedup()
 
-  var fingerprint: u64 = 0
-  for digit in distinct { fingerprint = with_digit(fingerprint, digit) }
-
   by_remainder = distinct.group_by(digit => Int(digit).floor_mod(base.abs()))
-  SpareSet { base, fingerprint, digits: Frozen.of(distinct), by_remainder: Frozen.of(by_remainder) }
+  SpareSet { base, digits: Frozen.of(distinct), by_remainder: Frozen.of(by_remainder) }
 }
 
 // The digits that differ from the total by a multiple of the base.

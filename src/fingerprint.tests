@@ -1,0 +1,9 @@
+test "a set's fingerprint ignores the order of its digits" (base: Base, digits: List<i32>) {
+  distinct = Set.of(digits).keys()
+  expect of_set(base, distinct) == of_set(base, distinct.reversed())
+}
+
+test "sets with another base, or other digits with the same sum, have other fingerprints" {
+  expect of_set(3, [-1, 0, 1]) != of_set(-3, [-1, 0, 1])
+  expect of_set(3, [-1, 0, 1]) != of_set(3, [-2, 0, 2])
+}
