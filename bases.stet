@@ -9,6 +9,7 @@ import big
 import unicode
 import ./src/carries
 import ./src/columns { add_row, drop_leading_zeros, scaled }
+import ./src/comparison { Extent }
 import ./src/digit_set { Clash, DigitSet, is_clash }
 import ./src/factorial
 import ./src/fibonacci
@@ -549,36 +550,14 @@ pub fn Numeral.shift(self, count: Int) -> Numeral fails ShiftTooLarge | Unwritab
 pub fn Numeral.compare(self, other: Numeral) -> Int {
   claim result == (@value() - other.value()).sign()
 
-  // One of them may have to be converted to the other's places, and the smaller is quicker.
-  if @rough_bits() < other.rough_bits() {
-    -other.compare_smaller(self)
-  } else {
-    @compare_smaller(other)
+  match comparison.quickest_way(@extent(), other.extent()) {
+    :in_first_places => sign_of(@system.places(), @columns_plus(other, -1))
+    :in_second_places => -sign_of(other.system.places(), other.columns_plus(self, -1))
+    :as_big_integers => @to_big().compare(other.to_big())
   }
 }
 
-fn Numeral.compare_smaller(self, other: Numeral) -> Int {
-  claim result == (@value() - other.value()).sign()
-
-  // Converting into Fibonacci places takes the square of the length, but out of them is quick.
-  is_slow = @system.places() is :fibonacci
-    and other.system.places() is not :fibonacci
-    and other.rough_bits() > 100 * @digits.size.isqrt()
-  if is_slow { return @to_big().compare(other.to_big()) }
-
-  sign_of(@system.places(), @columns_plus(other, -1))
-}
-
-// About how many bits a number with this many places has.
-fn Numeral.rough_bits(self) -> Int {
-  per_place = match @system.places() {
-    :powers(base) => base.abs().bit_width() - 1
-    :factorials => @digits.size.bit_width()
-    :fibonacci => 1
-  }
-
-  @digits.size * per_place
-}
+fn Numeral.extent(self) -> Extent { Extent { places: @system.places(), size: @digits.size } }
 
 // Returns -1, 0 or 1, as this number is negative, zero or positive.
 pub fn Numeral.sign(self) -> Int {
