@@ -6,7 +6,6 @@
 pub module
 
 import big
-import unicode
 import ./src/carries
 import ./src/columns { add_row, drop_leading_zeros, scaled }
 import ./src/comparison { Extent }
@@ -25,6 +24,7 @@ import ./src/sign { sign_of }
 import ./src/spare_set { SpareSet }
 import ./src/sparsest
 import ./src/to_big { evaluate }
+import ./src/working_table
 
 part src/proofs/bases
 
@@ -447,18 +447,7 @@ pub type Working {
 
 // A table with the highest place on the left, and blanks where nothing was carried.
 Working is Shown {
-  fn text(self) -> Text {
-    var rows: List<List<Text>> = [["place"], ["column"], ["carry in"], ["digit"]]
-    for place, column in reverse @columns {
-      carry = @carries[place]
-      rows[0].push("{place}")
-      rows[1].push("{column}")
-      rows[2].push(if carry == 0 { "" } else { "{carry}" })
-      rows[3].push(if @result.digits.get(place) is some(digit) { "{digit}" } else { "" })
-    }
-
-    unicode.format_table(rows, [:left] + List.filled(@columns.size, unicode.Align.right))
-  }
+  fn text(self) -> Text { working_table.write(@columns, @carries, @result.digits) }
 }
 
 // Carries digits of any size or sign into standard form.
