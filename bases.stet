@@ -2,6 +2,9 @@
 //
 // Pick a System, and make Numerals in it. A list of digits always starts at the lowest place, so
 // that digits[i] is place i.
+//
+// This file has every call that a user can make. The private steps behind them are in
+// src/internals.stet, and the terms that their claims use are defined in src/terms.stet.
 
 pub module
 
@@ -26,21 +29,19 @@ import ./src/sparsest
 import ./src/to_big { evaluate }
 import ./src/working_table
 
-part src/terms, src/proofs/bases
+part src/internals, src/terms, src/proofs/bases
 
 must terminate
 must not panic
 
 // A way of writing integers, in which none has more than one standard spelling.
 pub type System {
-  fingerprint: u64,  // src/fingerprint.stet says why this comes first.
+  fingerprint: u64,  // The order of these fields matters: see src/fingerprint.stet.
   kind: Kind,
 }
   claim @fingerprint == @kind.fingerprint()
 
 System is Equal
-
-type Kind = radix(DigitSet) | spare(SpareSet) | non_adjacent(Width) | factorial | fibonacci
 
 // Why a base, a digit set or a width was refused.
 pub type BadSystem =
@@ -101,6 +102,8 @@ pub const default_max_sparse_digit: i32 = 1_000
 
 // The most places that one shift may move digits up. They may move down by any number.
 pub const max_shift = 1_000_000
+
+// Making a system.
 
 // A base of -2 or less, with the digits from 0 up. System.negative(-2) is negabinary.
 pub fn System.negative(base: Int) -> System fails BadSystem {
@@ -241,72 +244,9 @@ pub fn find_unwritable(base: Int, digits: [Int], max_digit: i32 = default_max_di
   gaps.nearest_gap(checked_base(base), checked_digits(digits, max_digit))
 }
 
-fn checked_base(base: Int) -> Base { Base.of(base) else fail BadSystem.base_out_of_range(base) }
+// Writing a number in a system.
 
-fn checked_digits(digits: [Int], max_digit: i32) -> List<i32> {
-  claim if succeeds { result == digits }
-
-  if digits.first_where(digit => not -Int(max_digit) <= digit <= max_digit) is some(digit) {
-    fail BadSystem.digit_too_large(digit)
-  }
-
-  digits.map(digit => i32(digit))
-}
-
-fn System.of_kind(take kind: Kind) -> System { System { fingerprint: kind.fingerprint(), kind } }
-
-fn Kind.fingerprint(self) -> u64 {
-  match self {
-    :radix(set) => set.fingerprint()
-    :spare(set) => fingerprint.of_set(set.base, set.digits)
-    :non_adjacent(width) => fingerprint.of_non_adjacent(width)
-    :factorial => fingerprint.of_factorial
-    :fibonacci => fingerprint.of_fibonacci
-  }
-}
-
-fn System.places(self) -> Places {
-  match @kind {
-    :radix(set) => :powers(set.base)
-    :spare(set) => :powers(set.base)
-    :non_adjacent(_) => :powers(2)
-    :factorial => :factorials
-    :fibonacci => :fibonacci
-  }
-}
-
-// Returns the standard digits of what the columns are worth, or none if there aren't any.
-fn System.standard_digits(self, columns: [i128]) -> List<i128>? {
-  proved require is_within(columns, max_column)
-  claim (result is not none) == @is_writable(@value(columns))
-  claim if result is some(digits) { @value(digits) == @value(columns) and @is_standard(digits) }
-
-  if @kind is :radix(set) { return set.tidy(columns) }
-  if @kind is :spare(set) { return search.tidy(set, columns) }
-  if @kind is :non_adjacent(width) { return non_adjacent.tidy(width, columns) }
-
-  sign = if sign_of(@places(), columns) < 0 { -1 } else { 1 }
-  magnitude = scaled(columns, sign)
-  unsigned = if @kind is :factorial { factorial.tidy(magnitude) } else { fibonacci.tidy(magnitude) }
-  scaled(unsigned, sign)
-}
-
-fn System.numeral(self, take digits: List<Int>) -> Numeral {
-  proved require @is_standard(digits), @places().is_small(digits)
-
-  Numeral { fingerprint: @fingerprint, digits, system: self }
-}
-
-fn System.spell(self, columns: [i128]) -> Numeral fails Unwritable {
-  proved require is_within(columns, max_column)
-  claim succeeds == @is_writable(@value(columns))
-  claim if succeeds { result.spells(self, @value(columns)) }
-  claim if fails Unwritable(e) { e.number.value() == @value(columns) }
-
-  digits = @standard_digits(columns) else fail Unwritable { number: evaluate(@places(), columns) }
-  @numeral(digits.map(digit => Int(digit)))
-}
-
+// The standard spelling of an Int.
 pub fn System.from_int(self, number: Int) -> Numeral fails Unwritable {
   claim succeeds == @is_writable(number)
   claim if succeeds { result.spells(self, number) }
@@ -315,6 +255,7 @@ pub fn System.from_int(self, number: Int) -> Numeral fails Unwritable {
   @spell([number])
 }
 
+// The standard spelling of an integer of any size.
 pub fn System.from_big(self, number: big.Integer) -> Numeral fails Unwritable {
   claim succeeds == @is_writable(number.value())
   claim if succeeds { result.spells(self, number.value()) }
@@ -359,16 +300,29 @@ pub fn System.parse(self, text: Str) -> Numeral fails Unreadable | NotStandard {
 // the list at the lowest. A minus sign in front negates every digit.
 pub fn read_digits(text: Str) -> List<Int> fails Unreadable { notation.read(text) }
 
+// Carries digits of any size or sign into standard form.
+pub fn System.tidy(self, digits: [Int]) -> Working fails Unwritable {
+  claim succeeds == @is_writable(@value(digits))
+  claim if succeeds { result.result.spells(self, @value(digits)) }
+  claim if succeeds { result.starts_from(digits) }
+  claim if fails Unwritable(e) { e.number.value() == @value(digits) }
+
+  @work_out(widened(digits))
+}
+
+// Whether the number has a spelling. Only a partial or partial_sparse system ever says no.
 pub fn System.can_write(self, number: big.Integer) -> Bool {
   claim result == @is_writable(number.value())
 
   @standard_digits(spread(@places(), number)) is not none
 }
 
+// Reading, converting and comparing numerals.
+
 // An integer in its standard spelling, which for zero has no digits. Two numerals are == if they
 // have the same system and the same value.
 pub type Numeral {
-  fingerprint: u64,  // src/fingerprint.stet says why the fields are in this order.
+  fingerprint: u64,  // The order of these fields matters: see src/fingerprint.stet.
   pub readonly digits: List<Int>,
   pub readonly system: System,
 }
@@ -389,6 +343,7 @@ Numeral is Shown {
   }
 }
 
+// What the digits are worth.
 pub fn Numeral.to_big(self) -> big.Integer {
   claim result.value() == @value()
 
@@ -408,14 +363,6 @@ pub fn Numeral.to_int(self) -> Int? {
   @to_big().to_int()
 }
 
-fn Numeral.compare_int(self, number: Int) -> Int {
-  claim result == (@value() - number).sign()
-
-  var columns = widened(@digits)
-  add_row(edit columns, [number], -1)
-  sign_of(@system.places(), columns)
-}
-
 // The same number in another system.
 pub fn Numeral.convert(self, system: System) -> Numeral fails Unwritable {
   claim succeeds == system.is_writable(@value())
@@ -425,11 +372,25 @@ pub fn Numeral.convert(self, system: System) -> Numeral fails Unwritable {
   system.spell(@columns_in(system.places()))
 }
 
-fn Numeral.columns_in(self, places: Places) -> List<i128> {
-  claim places.value(result) == @value(), result == @row_in(places), places.is_small(result)
+// Returns -1, 0 or 1, as this number is less than, equal to or greater than the other.
+pub fn Numeral.compare(self, other: Numeral) -> Int {
+  claim result == (@value() - other.value()).sign()
 
-  if places == @system.places() { widened(@digits) } else { spread(places, @to_big()) }
+  match comparison.quickest_way(@extent(), other.extent()) {
+    :in_first_places => sign_of(@system.places(), @columns_plus(other, -1))
+    :in_second_places => -sign_of(other.system.places(), other.columns_plus(self, -1))
+    :as_big_integers => @to_big().compare(other.to_big())
+  }
 }
+
+// Returns -1, 0 or 1, as this number is negative, zero or positive.
+pub fn Numeral.sign(self) -> Int {
+  claim result == @value().sign()
+
+  sign_of(@system.places(), widened(@digits))
+}
+
+// Arithmetic.
 
 // An answer, and how it was reached. In each place, the result's digit is the column, plus the
 // carry into that place, less what the place paid for carries above it:
@@ -448,29 +409,6 @@ pub type Working {
 // A table with the highest place on the left, and blanks where nothing was carried.
 Working is Shown {
   fn text(self) -> Text { working_table.write(@columns, @carries, @result.digits) }
-}
-
-// Carries digits of any size or sign into standard form.
-pub fn System.tidy(self, digits: [Int]) -> Working fails Unwritable {
-  claim succeeds == @is_writable(@value(digits))
-  claim if succeeds { result.result.spells(self, @value(digits)) }
-  claim if succeeds { result.starts_from(digits) }
-  claim if fails Unwritable(e) { e.number.value() == @value(digits) }
-
-  @work_out(widened(digits))
-}
-
-fn System.work_out(self, take columns: List<i128>) -> Working fails Unwritable {
-  proved require is_within(columns, max_column)
-  claim succeeds == @is_writable(@value(old columns))
-  claim if succeeds { result.result.spells(self, @value(old columns)) }
-  claim if succeeds { result.starts_from(old columns) }
-  claim if fails Unwritable(e) { e.number.value() == @value(old columns) }
-
-  numeral = @spell(columns)
-  columns.grow_to(numeral.digits.size, 0)
-  proof @places().leading_zeros(columns, (old columns).size)
-  Working { carries: carries.between(@places(), columns, numeral.digits), columns, result: numeral }
 }
 
 // Arithmetic answers in this numeral's system. If the other's places differ, it's first spread over
@@ -533,40 +471,4 @@ pub fn Numeral.shift(self, count: Int) -> Numeral fails ShiftTooLarge | Unwritab
   // Moved digits may not be standard. A factorial one can overfill a lower place, a set may lack 0,
   // and one with spare digits may now have a sparser spelling.
   @system.spell(columns)
-}
-
-// Returns -1, 0 or 1, as this number is less than, equal to or greater than the other.
-pub fn Numeral.compare(self, other: Numeral) -> Int {
-  claim result == (@value() - other.value()).sign()
-
-  match comparison.quickest_way(@extent(), other.extent()) {
-    :in_first_places => sign_of(@system.places(), @columns_plus(other, -1))
-    :in_second_places => -sign_of(other.system.places(), other.columns_plus(self, -1))
-    :as_big_integers => @to_big().compare(other.to_big())
-  }
-}
-
-fn Numeral.extent(self) -> Extent { Extent { places: @system.places(), size: @digits.size } }
-
-// Returns -1, 0 or 1, as this number is negative, zero or positive.
-pub fn Numeral.sign(self) -> Int {
-  claim result == @value().sign()
-
-  sign_of(@system.places(), widened(@digits))
-}
-
-fn Numeral.columns_plus(self, other: Numeral, factor: Int) -> List<i128> {
-  proved require factor == 1 or factor == -1
-  claim @system.value(result) == @value() + factor * other.value()
-  claim result == @digit_sums(other, factor), is_within(result, max_column)
-
-  var columns = widened(@digits)
-  add_row(edit columns, other.columns_in(@system.places()), factor)
-  columns
-}
-
-fn widened(digits: [Int]) -> List<i128> {
-  claim result == digits
-
-  digits.map(digit => i128(digit))
 }
