@@ -24,7 +24,7 @@ pub fn quickest_way(first: Extent, second: Extent) -> Way {
 
 // Converting a number of this many bits into Fibonacci places takes about as long as converting a
 // Fibonacci number of this size out of them. Going in takes about 0.01 ns times the square of the
-// bits, and coming out about 100 ns a digit. So they're level where bits² is 10,000 × size.
+// bits, and coming out up to 100 ns a digit. So they're about level where bits² is 10,000 × size.
 fn break_even_bits(fibonacci_size: Size) -> Int { 100 * fibonacci_size.isqrt() }
 
 // About how many bits the number has. Its count of digits alone would mislead, since one digit in

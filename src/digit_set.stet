@@ -112,10 +112,10 @@ pub fn DigitSet.listed(base: Base, digits: [i32]) -> DigitSet fails Clash {
 }
 
 // A run is known by its lowest digit.
-pub fn DigitSet.fingerprint(self) -> u64 {
+pub inline fn DigitSet.fingerprint(self) -> u64 {
   match @digits {
     :run(lowest) => fingerprint.of_set(@base, [lowest])
-    :listed(by_remainder) => fingerprint.of_set(@base, by_remainder.values())
+    :listed(by_remainder) => fingerprint.of_map(@base, by_remainder)
   }
 }
 

@@ -18,9 +18,16 @@ pub const of_fibonacci: u64 = 1
 pub fn of_non_adjacent(width: Width) -> u64 { u64(width) }
 
 // No digit may be listed twice. Their order makes no difference.
-pub fn of_set(base: Base, digits: [i32]) -> u64 {
+pub fn of_set(base: Base, digits: [i32]) -> u64 { of_digits(base, digits.size, at => digits[at]) }
+
+// The same for a set that's kept by remainder, without copying it to a list.
+pub fn of_map(base: Base, by_remainder: Map<Int, i32>) -> u64 {
+  of_digits(base, by_remainder.size, at => by_remainder.value_at(at))
+}
+
+inline fn of_digits(base: Base, count: Size, digit_at: fn(Int) -> i32) -> u64 {
   var sum = u64.wrap(base)
-  for digit in digits { sum = sum +% mixed(digit) }
+  for at in 0..count { sum = sum +% mixed(digit_at(at)) }
   sum
 }
 

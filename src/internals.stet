@@ -16,9 +16,13 @@ fn checked_digits(digits: [Int], max_digit: i32) -> List<i32> {
   digits.map(digit => i32(digit))
 }
 
-fn System.of_kind(take kind: Kind) -> System { System { fingerprint: kind.fingerprint(), kind } }
+// This is inlined, with the fingerprint, so that a built-in system's is worked out as it's
+// compiled.
+inline fn System.of_kind(take kind: Kind) -> System {
+  System { fingerprint: kind.fingerprint(), kind }
+}
 
-fn Kind.fingerprint(self) -> u64 {
+inline fn Kind.fingerprint(self) -> u64 {
   match self {
     :radix(set) => set.fingerprint()
     :spare(set) => fingerprint.of_set(set.base, set.digits)
