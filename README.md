@@ -1,10 +1,25 @@
 # bases
 
-A Stet package for integers written in negative bases, signed digits, factorial places or Fibonacci
-places. It adds, subtracts, multiplies, shifts and compares them in their own digits, at any length,
-and shows the carries.
+This is a Stet package for doing arithmetic on integers that are written in unusual ways: in a
+negative base, with signed digits, in factorial or Fibonacci places, or with a base and digits of
+your own. It adds, subtracts, multiplies, shifts and compares them in their own digits, at any
+length, and shows you the carries that it made.
 
-Add it to your project with `stet add PATH/TO/THIS/FOLDER you/bases`, and then:
+If your digits or numbers come from someone else, read [Limits and warnings](#limits-and-warnings)
+first. [Costs](#costs) gives each call's time, and [What's proved](#whats-proved) says what you can
+rely on.
+
+## Getting started
+Make a project, and add this package to it:
+
+```sh
+stet new tryout tool empty
+cd tryout
+stet add PATH/TO/THIS/FOLDER you/bases
+```
+
+You pick a `System`, and write numbers in it as `Numeral`s. A calculation returns a `Working`, which
+holds the answer and how it was reached. Put this in src/main.stet:
 
 ```stet
 import you/bases { System }
@@ -22,6 +37,9 @@ fn main() {
   _ = System.custom(3, [0, 1, -4]) catch e { Console.print("{e}") }
 }
 ```
+
+Then `stet run src/main.stet` prints:
+
 ```text
 1110 is -6
 place      5  4  3  2   1  0
@@ -32,10 +50,13 @@ digit            1  1   1  0
 10001 is 100 in balanced ternary
 these digits can't write 2
 ```
-demo/main.stet goes on to weigh with two pans, to number arrangements and to turn miles into
-kilometres.
+
+For a longer tour, run `stet run demo/main.stet` in this folder. It weighs with two pans, numbers
+arrangements and turns miles into kilometres. The shorter examples below go inside `main`.
 
 ## Systems
+Each of these calls makes a system.
+
 | Call | Places are worth | Digits |
 |-|-|-|
 | `System.negative(-2)` | 1, -2, 4, … for any base of -2 or less | from 0 up |
@@ -75,6 +96,8 @@ number, without leading zeros:
 non-adjacent form of width w, these rules leave at most one nonzero digit in any w places in a row.
 
 ## Numerals
+In this table, `a` and `b` are numerals.
+
 | Call | What it does |
 |-|-|
 | `system.from_int(n)`, `from_big(n)` | Spells an Int or a `big.Integer` |
@@ -119,76 +142,87 @@ isn't always the moved digits themselves:
 - A set without 0 spells the answer in its own digits. In base 3 with 1, 2 and 3, `2` shifted by 2 is
   `123`. If a partial set can't write the answer, the shift fails with `Unwritable`.
 
-A count above `max_shift`, which is 1,000,000, fails with `ShiftTooLarge { count }`. Any negative
-count will do.
+## Limits and warnings
+A numeral may be any length. These are the limits on everything else.
 
-## Sizes
-**A small number can have a very long spelling.** In base -2 with the digits 1 and 531,442, which is
-within the default limits, 4 has 508,882 digits, and every call on it costs what that length does.
-If you take digits from a user, set a lower limit on them by passing `max_digit`. Keeping the numbers
-small doesn't bound the time, and nor does the limit on shifts: in base 2 with -1,000 to 1,000,
-shifting 1 by a million takes hours.
-
-Tidying, adding, subtracting, comparing and `to_int` take time in proportion to the length, which is
-0.25 s or less for a million digits without spare ones. A shift takes as long as tidying the digits
-that it keeps and the zeros that it adds.
-
-Multiplying in factorial or Fibonacci places takes the product of the two lengths: 10,000 digits by
-10,000 take about 0.6 s in the first and 0.1 s in the second. In a base it takes little more than
-their sum, which is 0.4 s and about 400 MB for a million digits by a million, and then the tidying.
-
-Converting takes a little more than in proportion to the length, except into Fibonacci places.
-
-| Conversion | Time |
-|-|-|
-| `to_big` of a million binary, decimal or Fibonacci digits | 0.1 s |
-| `to_big` of a million digits in base 1,000 | 0.2 s |
-| `to_big` of a million digits in factorial places or the largest base | 0.8 s |
-| `from_big` of a million decimal digits, in factorial places, a non-adjacent form or a base without spare digits | 0.3 s |
-| `from_big` in Fibonacci places, which takes the square of the length | 1.5 s for 100,000 decimal digits, and about 150 s for a million |
-
-`convert` takes a `to_big` and a `from_big`, and `can_write` a `from_big`. If a and b have different
-places, `add`, `sub` and `mul` convert b. `compare` converts the smaller, but never a long one into
-Fibonacci places. Reporting an `Unwritable` number takes a `to_big`, so negating a million 7s fails
-in 0.1 s in ordinary decimal. Its message holds the whole number.
-
-`==` on numerals or systems tells unequal ones apart as quickly in a large set as in a small one,
-unless two sets happen to share a 64-bit fingerprint. But to find two equal it reads through their
-set if you listed it, which takes about 20 ms for each million digits in the set, or 40 ms with
-spare digits. `compare` never does.
-
-A base is at most 2,147,483,647 either side of zero. In `custom` and `partial`, a digit is at most a
-million either side, since checking a set visits every integer up to twice its largest digit. Pass
-`max_digit` to raise that as far as a base goes, if you can spare the memory. For each million in the
-largest digit, the check takes 4 MB, and a `partial` system may take 50 MB to find a number
-unwritable.
-
-The check in `custom` and `find_unwritable` is slow for a set with many more digits than its base,
-since it tries each digit on each of those integers. In base 2, with digits as far out as a million,
-1,000 of them take 5 s and 10,000 take over a minute. `partial` refuses such a set at once.
-
-With spare digits, every call that spells a number or checks a spelling searches for the sparsest.
-For a given set that takes time in proportion to the length, but larger sets cost more for each place.
-A place has about (highest digit - lowest digit) / (base - 1) possible carries, ignoring the base's
-sign, and each is tried with every digit of the right remainder. A non-adjacent form needs no search,
-so use `non_adjacent` and don't list its digits.
-
-| System | Carries | Tidying or adding |
+| What | Limit | Past it, the call fails with |
 |-|-|-|
-| `non_adjacent`, of any width | 1 | 0.05 s for a million digits |
-| Base 2 with -1, 0 and 1, or base 10 with -6 to 6 | 2 | 0.3 s for a million digits |
-| Base 2 with 0 and the odd digits from -15 to 15 | 30 | 8 s for a million digits |
-| Base 2 with -1, 0, 1 and 999 | 1,000 | 14 s for 100,000 digits |
-| Base 10 with -1,000 to 1,000 | 220 | 1 s for 1,000 digits |
-| Base 2 with -1,000 to 1,000 | 2,000 | 45 s for 1,000 digits, and 3 s for the largest Ints |
+| A base | From 2 to 2,147,483,647, or minus that | `:base_out_of_range(base)` |
+| A digit in `custom`, `partial` or `find_unwritable` | 1,000,000 either side of zero, unless you pass `max_digit` | `:digit_too_large(digit)` |
+| A digit in `sparse` or `partial_sparse`, even in a set without spare digits | 1,000 either side of zero, unless you pass `max_digit` | `:digit_too_large(digit)` |
+| The width of a non-adjacent form | From 2 to 8 | `:width_out_of_range(width)` |
+| A shift's count | At most `max_shift`, which is 1,000,000. Any negative count will do | `ShiftTooLarge { count }` |
 
-Tidying those takes about 100 MB or less. In some sets, such as base 2 with -1, 1 and 998, every
-carry needs digits of its own, which take a few bits each. There 100,000 digits take 80 MB and 35 s,
-and with -998 as well, 140 MB and 80 s. Time and memory both grow in proportion to the length.
+You can raise `max_digit` as far as a base goes, if you can spare the time and the memory.
 
-In `sparse` and `partial_sparse`, a digit is at most 1,000 either side of zero, unless you pass a
-larger `max_digit`. The cost goes on growing: base 2 with -1, 0, 1 and 999,999 takes 35 s and 1 GB
-to spell a 63-bit number.
+Staying within the limits doesn't make a call quick:
+- **A small number can have a very long spelling.** In base -2 with the digits 1 and 531,442, 4 has
+  508,882 digits, and every call on it costs what that length does. So keeping the numbers small
+  doesn't bound the time. If you take digits from a user, set a lower limit on them by passing
+  `max_digit`.
+- **A large set with spare digits is slow in every place.** The limit on shifts doesn't bound that: in
+  base 2 with -1,000 to 1,000, shifting 1 by a million takes hours. A non-adjacent form has no such
+  cost, so use `non_adjacent` and don't list its digits.
+- **Checking a set with many more digits than its base is slow.** `custom` and `find_unwritable` can
+  take over a minute, though `partial` refuses such a set at once.
+- **Some calls take the square of the length.** They are converting into Fibonacci places, and
+  multiplying in factorial or Fibonacci places.
+- **The message of an `Unwritable` holds the whole number,** however long that is.
+
+## Costs
+### Calls on numerals
+With spare digits, every call that spells a number or checks a spelling also pays for a
+[search](#the-search-with-spare-digits), which these times leave out.
+
+| Call | How its time grows | For example |
+|-|-|-|
+| `tidy`, `add`, `sub`, `compare`, `to_int` | In proportion to the length | 0.25 s or less for a million digits |
+| `shift` | As `tidy` of the digits that it keeps and the zeros that it adds | |
+| `mul` in a base | Little more than the sum of the two lengths, and then the tidying | 0.4 s and about 400 MB for a million digits by a million |
+| `mul` in factorial places | As the product of the two lengths | 0.6 s for 10,000 digits by 10,000 |
+| `mul` in Fibonacci places | As the product of the two lengths | 0.1 s for 10,000 digits by 10,000 |
+| `to_big` | A little more than in proportion to the length | For a million digits, 0.1 s in binary, decimal or Fibonacci places, 0.2 s in base 1,000, and 0.8 s in factorial places or the largest base |
+| `from_big`, except in Fibonacci places | A little more than in proportion to the length | 0.3 s for a million decimal digits |
+| `from_big` in Fibonacci places | As the square of the length | 1.5 s for 100,000 decimal digits, and about 150 s for a million |
+| `convert` | As a `to_big` and a `from_big` | |
+| `can_write` | As a `from_big` | |
+| `add`, `sub` or `mul`, if b has other places | It also converts b | |
+| `compare`, if b has other places | It also converts the smaller, but never a long one into Fibonacci places | |
+| Any call that fails with `Unwritable` | It also takes a `to_big` | 0.1 s to fail at negating a million 7s in ordinary decimal |
+| `==` on numerals or systems that differ | Not with the size of the set, unless two sets happen to share a 64-bit fingerprint | |
+| `==` on those that are equal | It reads through their set if you listed it, which `compare` never does | 20 ms for each million digits in the set, or 40 ms with spare digits |
+
+### Checking a digit set
+`custom`, `sparse` and `find_unwritable` try each digit on every integer up to twice the largest
+digit, which is why digits have a limit.
+
+| What | Cost |
+|-|-|
+| Checking a set | 4 MB for each million in the largest digit |
+| Checking 1,000 digits in base 2, as far out as a million | 5 s |
+| Checking 10,000 such digits | Over a minute |
+| Finding a number unwritable in a `partial` system | Up to 50 MB for each million in the largest digit |
+
+### The search with spare digits
+For a given set, the search for the sparsest spelling takes time and memory in proportion to the
+length, but larger sets cost more for each place. A place has about
+(highest digit - lowest digit) / (base - 1) possible carries, ignoring the base's sign, and each is
+tried with every digit of the right remainder.
+
+| System | Carries | Time to tidy or add | Memory |
+|-|-|-|-|
+| `non_adjacent` of any width, which needs no search | 1 | 0.05 s for a million digits | About 100 MB or less |
+| Base 2 with -1, 0 and 1, or base 10 with -6 to 6 | 2 | 0.3 s for a million digits | The same |
+| Base 2 with 0 and the odd digits from -15 to 15 | 30 | 8 s for a million digits | The same |
+| Base 2 with -1, 0, 1 and 999 | 1,000 | 14 s for 100,000 digits | The same |
+| Base 10 with -1,000 to 1,000 | 220 | 1 s for 1,000 digits | The same |
+| Base 2 with -1,000 to 1,000 | 2,000 | 45 s for 1,000 digits, and 3 s for the largest Ints | The same |
+| Base 2 with -1, 1 and 998 | 1,000 | 35 s for 100,000 digits | 80 MB |
+| Base 2 with -998, -1, 1 and 998 | 2,000 | 80 s for 100,000 digits | 140 MB |
+| Base 2 with -1, 0, 1 and 999,999, which needs a larger `max_digit` | 1,000,000 | 35 s for a 63-bit number | 1 GB |
+
+In some sets, such as the two with 998, every carry needs digits of its own, which take a few bits
+each.
 
 ## What's proved
 These hold for every system and every length:
@@ -222,7 +256,7 @@ These hold for every system and every length:
   width is refused, the reason given is true.
 - No call overflows or panics, including printing and parsing, and every loop ends.
 
-Where the proofs stop:
+### Where the proofs stop
 - A call can still run out of memory, and no proof says how long it takes.
 - A factorial product with more than 2^32 rows is tidied along the way, so that its columns fit.
   They're proved to be worth the product and to lead to the result, but aren't the plain sum of its
@@ -231,18 +265,23 @@ Where the proofs stop:
   `read_digits` reads the right digits is only tested, and so is parsing back what was printed.
 - The proofs take the claims of Stet's `big` and standard libraries as given.
 
-These are only tested:
+## What's only tested
+No proof covers these:
 - What's printed, including the table and the messages.
 - `==` on systems and numerals, including that `sparse` and `custom` give the same system for a set
   without spare digits.
 - The defaults for `max_digit`.
-- Time, under limits that are loose enough for a slow machine, and not the figures under "Sizes".
+- Time, under limits that are loose enough for a slow machine, and not the figures under "Costs".
   Tidying, adding or shifting a million digits gets five seconds in the systems of the first two rows
-  of the table of spare digits, and so does reporting an unwritable answer of that length. Converting
-  one gets ten, and a search by `==` among 10,000 numerals gets one. The other timed calls get 20.
+  of the search's table, and so does reporting an unwritable answer of that length. Converting one
+  gets ten, and a search by `==` among 10,000 numerals gets one. The other timed calls get 20.
+- That `sign`, `to_int` and `compare` don't convert a long number just to learn that it's large.
 - Memory, only in sets with spare digits. slow/memory.stet holds 100,000 digits to 300 MB, and
   test/memory.stet holds shorter numbers to 100 MB.
 
 The tests also compare the arithmetic and the shifts with big integers, work out each Working's
 columns from the operands, make each recorded carry by hand, and compare the sparsest spellings with
 a slow model of the three rules.
+
+To run the proofs and the tests, use `stet prove --thorough` and `stet test --thorough --scripts`.
+AGENTS.md says where each kind of code and check belongs.
